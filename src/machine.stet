@@ -1,0 +1,115 @@
+// The player's contraption: which card is on which shelf, and the strings between them.
+import ./cards { Card }
+import ./world { Place }
+
+pub const shelves_per_room = 4
+pub const shelf_count = 16
+
+// Shelves are numbered room by room along his way out, and from the top down in each room.
+pub type Shelf = Int where 0 <= it < shelf_count
+
+pub table room_of(shelf: Shelf) -> Place {
+  0..=3  => :bedroom
+  4..=7  => :bathroom
+  8..=11 => :kitchen
+  else   => :hall
+}
+
+// What pulls a gadget's string. The clock stands in the bedroom, and pulls at minute 0.
+pub type Trigger = clock | gadget(Card)
+
+pub data Gadget { card: Card, trigger: Trigger? = none }
+
+pub type Refusal = wrong_room | room_is_full | not_laid(Card) | own_trigger | out_of_reach
+
+pub type Machine { pub readonly shelves: [Gadget?; shelf_count] = [none; shelf_count] }
+  // No card is on two shelves.
+  claim every one in 0..shelf_count {
+    every other in 0..shelf_count {
+      if @shelves[one] is some(first) and @shelves[other] is some(second) and one != other {
+        first.card != second.card
+      }
+    }
+  }
+
+pub fn Machine.new() -> Machine { Machine {} }
+
+pub fn Machine.shelf_of(self, card: Card) -> Shelf? {
+  for shelf in 0..shelf_count {
+    if @shelves[shelf]?.card == card { return shelf }
+  }
+
+  none
+}
+
+pub fn Machine.trigger_of(self, card: Card) -> Trigger? { @shelves[try @shelf_of(card)]?.trigger }
+
+// The room in which a trigger stands, or none for a card that isn't laid.
+pub fn Machine.room_with(self, trigger: Trigger) -> Place? {
+  match trigger {
+    :clock => :bedroom
+    :gadget(card) => room_of(try @shelf_of(card))
+  }
+}
+
+// Puts the card on the room's first free shelf. If it was elsewhere, it keeps the strings that
+// still reach.
+pub fn Machine.lay(edit self, card: Card, room: Place) {
+  if not card.fits(room) { fail Refusal.wrong_room }
+  if @room_with(:gadget(card)) == room { return }
+
+  shelf = @free_shelf(room) else fail Refusal.room_is_full
+  trigger = @trigger_of(card)
+  if @shelf_of(card) is some(former) { @shelves[former] = none }
+  @shelves[shelf] = Gadget { card, trigger }
+  @cut_loose_strings()
+}
+
+// Returns the card to the hand, and cuts the strings to and from it.
+pub fn Machine.take_back(edit self, card: Card) {
+  shelf = @shelf_of(card) else fail Refusal.not_laid(card)
+  @shelves[shelf] = none
+  @cut_loose_strings()
+}
+
+// Why `trigger` can't set off `card`, or none if it can.
+pub fn Machine.tie_refusal(self, card: Card, trigger: Trigger) -> Refusal? {
+  room = @room_with(:gadget(card)) else return :not_laid(card)
+  if trigger is :gadget(puller) {
+    if puller == card { return :own_trigger }
+    if @shelf_of(puller) is none { return :not_laid(puller) }
+  }
+
+  if @room_with(trigger) is some(source) and source.reaches(room) { none } else { :out_of_reach }
+}
+
+// Makes `trigger` the one thing that sets off `card`.
+pub fn Machine.tie(edit self, card: Card, trigger: Trigger) {
+  if @tie_refusal(card, trigger) is some(refusal) { fail refusal }
+  shelf = @shelf_of(card) else panic("a card that can be tied is laid")
+  @shelves[shelf] = Gadget { card, trigger }
+}
+
+pub type Direction = up | down
+
+// Swaps the card with whatever is on the next shelf of its room, if the room has one that way.
+pub fn Machine.shift(edit self, card: Card, direction: Direction) {
+  shelf = @shelf_of(card) else fail Refusal.not_laid(card)
+  next = Shelf.of(if direction is :up { shelf - 1 } else { shelf + 1 }) else return
+  if room_of(next) == room_of(shelf) { @shelves.swap(shelf, next) }
+}
+
+fn Machine.free_shelf(self, room: Place) -> Shelf? {
+  for shelf in 0..shelf_count {
+    if room_of(shelf) == room and @shelves[shelf] is none { return shelf }
+  }
+
+  none
+}
+
+fn Machine.cut_loose_strings(edit self) {
+  for shelf in 0..shelf_count {
+    Gadget { card, trigger: some(trigger) } = @shelves[shelf] else continue
+    if @tie_refusal(card, trigger) is not none { @shelves[shelf] = Gadget { card } }
+  }
+}
