@@ -42,3 +42,16 @@ pub fn apply(edit built: Machine, step: Edit) {
     :shift(pick, direction) => built.shift(few_cards[pick], direction)
   }
 }
+
+// Takes him out in trousers and boots, fed, at minute 20.
+pub const good_layout: [(Card, Place)] = [
+  (:tipping_bed, :bedroom),
+  (:trouser_hoist, :bedroom),
+  (:boot_jack, :bedroom),
+  (:swinging_boot, :bedroom),
+  (:roller_rug, :bathroom),
+  (:toaster, :kitchen),
+  (:buttering_arm, :kitchen),
+  (:toy_railway, :kitchen),
+  (:revolving_door, :hall),
+]
