@@ -1,0 +1,120 @@
+// Traces a missing condition back through the gadgets that caused it.
+import ./cards { Card }
+import ./machine { Machine }
+import ./morning { Morning }
+import ./timetable { Cue }
+import ./world { Condition, Place, World }
+
+// A condition that was missing just before `step`, and why. `remover` is the step that took it
+// away, or none if it had never held. A finding explains a misfire that's named in the nearest
+// finding above it that has a lesser `depth`.
+pub data Finding { depth: Size, step: Size, missing: Condition, remover: Size?, lead: Lead? }
+
+// What became of the gadget that could have supplied a condition.
+pub type Lead =
+  | misfired(Size)
+  | too_late(Cue)
+  | never_set_off(Card)
+  | still_in_hand(Card)
+  | no_mover(Place)
+
+// Explains each of the conditions that didn't hold just before `step`, and each misfire behind it.
+pub fn trace_back(
+  morning: Morning,
+  built: Machine,
+  hand: [Card],
+  step: Size,
+  wanted: [Condition],
+) -> List<Finding> {
+  require step < morning.worlds.size
+  claim every finding in result { is_true(morning.worlds, finding) }
+
+  var findings = List<Finding>(), explained = Set<Size>()
+  var questions = List<Question>()
+  for missing in reverse wanted { questions.push(Question { depth: 0, step, missing }) }
+
+  while questions.pop() is some(question) {
+    invariant every finding in findings { is_true(morning.worlds, finding) }
+
+    if morning.worlds[question.step].meets(question.missing) { continue }
+    finding = answer(morning, built, hand, question)
+    findings.push(finding)
+    for misfire in reverse misfires_behind(morning, finding) {
+      if explained.has(misfire) { continue }
+      explained.add(misfire)
+      for missing in reverse morning.missing_at(misfire) {
+        questions.push(Question { depth: finding.depth + 1, step: misfire, missing })
+      }
+    }
+  }
+
+  findings
+}
+
+// The condition was missing. Its remover found it holding, and it has been missing ever since. If
+// there's no remover, it has been missing since dawn.
+spec fn is_true(worlds: [World], finding: Finding) -> Bool {
+  finding.step < worlds.size and match finding.remover {
+    some(remover) => remover < finding.step
+      and worlds[remover].meets(finding.missing)
+      and every since in remover + 1..=finding.step { not worlds[since].meets(finding.missing) }
+    none => every since in 0..=finding.step { not worlds[since].meets(finding.missing) }
+  }
+}
+
+data Question { depth: Size, step: Size, missing: Condition }
+
+fn answer(morning: Morning, built: Machine, hand: [Card], question: Question) -> Finding {
+  require question.step < morning.worlds.size
+  require not morning.worlds[question.step].meets(question.missing)
+  claim is_true(morning.worlds, result)
+
+  Question { depth, step, missing } = question
+  remover = morning.worlds[..step].find_last_where(world => world.meets(missing))
+
+  // No gadget brings him back to a room that he has left.
+  is_past_help = missing is :at(_) and remover is not none
+  since = if remover is some(removed) { removed + 1 } else { 0 }
+  lead = if is_past_help { none } else { find_lead(morning, built, hand, question, since) }
+  Finding { depth, step, missing, remover, lead }
+}
+
+// Looks for the gadget that came nearest to supplying the condition, from step `since` onward.
+fn find_lead(
+  morning: Morning,
+  built: Machine,
+  hand: [Card],
+  question: Question,
+  since: Size,
+) -> Lead? {
+  for step in since..morning.cues.size {
+    cue = morning.cues[step]
+    if not cue.card.changes(cue.room()).has(question.missing) { continue }
+    return if step < question.step { :misfired(step) } else { :too_late(cue) }
+  }
+
+  for card in hand {
+    room = built.room_with(:gadget(card)) else continue
+    has_cue = morning.cues.any(cue => cue.card == card)
+    if not has_cue and card.changes(room).has(question.missing) { return :never_set_off(card) }
+  }
+
+  if question.missing is :at(place) {
+    return :no_mover(try Place.all.first_where(room => room.onward() == place))
+  }
+
+  for card in hand {
+    if built.shelf_of(card) is none and card.face().changes.has(question.missing) {
+      return :still_in_hand(card)
+    }
+  }
+
+  none
+}
+
+fn misfires_behind(morning: Morning, finding: Finding) -> List<Size> {
+  var steps = List<Size>()
+  if finding.remover is some(step) and not morning.worked(step) { steps.push(step) }
+  if finding.lead is some(:misfired(step)) { steps.push(step) }
+  steps
+}
