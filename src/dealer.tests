@@ -1,0 +1,44 @@
+import ./machines { chain, good_layout }
+
+test "a hand of any week wins, and has no card twice" (week: Week, day: Day) {
+  set_time_limit(120s)
+  deal = Deal.new(week, day)
+  morning = Morning.new(deal.solution, deal.job)
+  expect morning.ending(deal.job) == :success and deal.job.wants == day.wants
+  expect morning.cues.all(cue => deal.hand.has(cue.card) and cue.card.fits(cue.room()))
+  expect Set.of(deal.hand).size == deal.hand.size
+  for step in 0..morning.fired_count() { expect morning.worked(step) }
+}
+
+test "a week always brings the same hand, and another week a different one" {
+  expect Deal.new(1, :friday) == Deal.new(1, :friday)
+  expect Deal.new(1, :friday).hand != Deal.new(2, :friday).hand
+}
+
+test "on Monday there's time for a single chain, and no card is spare" (week: Week) {
+  deal = Deal.new(week, :monday)
+  expect deal.hand.sum(card => card.delay()) <= deal.job.last_minute
+  expect deal.hand.all(card => deal.solution.shelf_of(card) is not none)
+}
+
+test "every card in the deck gets used" {
+  var used = Set<Card>()
+  for week in 0..25 {
+    for day in Day.all {
+      for slot in Deal.new(u32(week), day).solution.shelves {
+        if slot is some(gadget) { used.add(gadget.card) }
+      }
+    }
+  }
+
+  expect Card.all.filter(card => not used.has(card)) == []
+}
+
+test "the dealer's check rejects a card from outside the hand, and a machine that's too slow" {
+  built = chain(good_layout)
+  hand = good_layout.map(((card, _)) => card)
+  job = Job { wants: [:trousers, :boots, :fed], last_minute: 20 }
+  expect can_win(hand, built, job)
+  expect not can_win(hand[1..], built, job)
+  expect not can_win(hand, built, Job { ..job, last_minute: 19 })
+}
