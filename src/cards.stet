@@ -371,6 +371,28 @@ pub fn Card.delay(self) -> Delay { @face().delay }
 
 pub fn Card.fits(self, room: Place) -> Bool { @face().rooms.has(room) }
 
+// Such as "Bedroom, Bathroom or Kitchen".
+pub fn Card.rooms_text(self) -> Text {
+  var titles = @face().rooms.map(room => room.title)
+  last = titles.pop() else panic("every card goes in some room")
+  if titles.is_empty() { last } else { "{titles.join(", ")} or {last}" }
+}
+
+pub fn Card.needs_text(self) -> Text {
+  var labels = @face().needs.map(need => need.label())
+  if @face().role is not :works_alone { labels.insert(0, "him here") }
+  if labels.is_empty() { "nothing" } else { labels.join(", ") }
+}
+
+pub fn Card.changes_text(self) -> Text {
+  var labels = @face().changes.map(change => change.label())
+  if @face().role is :moves_him {
+    labels.insert(0, if @fits(:hall) { "to the street" } else { "to the next room" })
+  }
+
+  labels.join(", ")
+}
+
 // All that the gadget needs when it's laid in `room`.
 pub fn Card.needs(self, room: Place) -> List<Condition> {
   face = @face()

@@ -6,10 +6,11 @@ import ./world { Condition, Fact, World, dawn }
 // What a day asks for. He wakes by himself once `last_minute` is over.
 pub data Job { wants: List<Fact>, last_minute: Int }
 
-pub fn Job.goals(self) -> List<Condition> {
-  [Condition.at(:street), :no(:awake)]
-    + @wants.map(fact => Condition.yes(fact))
-    + [Condition.no(:wet), :no(:buttered)]
+pub fn Job.goals(self) -> List<Condition> { [Condition.at(:street), :no(:awake)] + @looks() }
+
+// The state that he has to be in when he leaves.
+pub fn Job.looks(self) -> List<Condition> {
+  @wants.map(fact => Condition.yes(fact)) + [Condition.no(:wet), :no(:buttered)]
 }
 
 // A morning from start to finish. `cues` is the whole timetable, though the morning may end before

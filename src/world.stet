@@ -36,7 +36,7 @@ pub table Fact | if_true: Str  | if_false: Str {
   coat         | "coat on"     | "coat off"
   hat          | "hat on"      | "hat off"
   fed          | "fed"         | "unfed"
-  tea          | "tea drunk"   | "no tea"
+  tea          | "had tea"     | "no tea"
   hot_water    | "hot water"   | "no hot water"
   toast        | "toast"       | "no toast"
   egg          | "egg"         | "no egg"

@@ -1,0 +1,65 @@
+// The parts that several screens have in common.
+import extra/term_ui as ui
+import extra/tui { Run, Style }
+import ./app { App }
+import ./house { Scene }
+import ./styles { letter_of, run, time_of_day }
+import ./timetable { cues_of }
+
+// The house, with the day's goals and the order of firing below it.
+pub fn stage(state: App, scene: Scene) {
+  deal = state.deal
+  title = "The Getting Up Machine - {deal.day.title}, week {deal.week}"
+  ui.canvas(height: :fixed(house.rows), (edit frame) => {
+    house.draw(edit frame, title, deal.hand, state.built, scene)
+  })
+
+  goal_line(state)
+  order_line(state, scene)
+}
+
+pub fn goal_line(state: App) {
+  job = state.deal.job
+  ui.styled_text(
+    [
+      run(" Out by {time_of_day(job.last_minute)}", styles.strong),
+      run("  {styles.labels(job.looks())}"),
+    ],
+    wraps: false,
+  )
+}
+
+// Such as "a › c,d › b", where c and d fire in the same minute.
+fn order_line(state: App, scene: Scene) {
+  var runs: List<Run> = [run(" Order        ", styles.strong)]
+  cues = cues_of(state.built)
+  if cues.is_empty() {
+    runs.push(run("nothing is tied to the clock yet", styles.faint))
+  }
+
+  for step, cue in cues {
+    if step > 0 {
+      runs.push(run(if cues[step - 1].minute == cue.minute { "," } else { " › " }, styles.faint))
+    }
+
+    style: Style = if scene.spotlight == cue.card { styles.chosen } else { styles.key }
+    runs.push(run("{letter_of(state.deal.hand, cue.card)}", style))
+  }
+
+  ui.styled_text(runs, wraps: false)
+}
+
+// A rule across the width that it's given, with a title in it.
+pub fn heading(title: Str) {
+  ui.canvas(height: :fixed(1), (edit frame) => {
+    frame.put(0, 0, "─".repeat(frame.columns), styles.faint)
+    frame.put(1, 0, " {title} ", styles.strong)
+  })
+}
+
+// The bottom line: a notice if there is one, and otherwise what each key does.
+pub fn key_line(state: App, keys: [(Str, Str)]) {
+  if not state.notice.is_empty() { return ui.label(" {state.notice}", style: styles.warm) }
+  runs = keys.flat_map(((key, use)) => [run(" {key}", styles.key), run(" {use} ")])
+  ui.styled_text(runs, wraps: false)
+}
