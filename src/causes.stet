@@ -14,7 +14,8 @@ pub data Finding { depth: Size, step: Size, missing: Condition, remover: Size?, 
 pub type Lead =
   | misfired(Size)
   | too_late(Cue)
-  | never_set_off(Card)
+  | loose_string(Card, loose_end: Card)
+  | looped_strings(Card)
   | still_in_hand(Card)
   | no_mover(Place)
 
@@ -96,7 +97,12 @@ fn find_lead(
   for card in hand {
     room = built.room_with(:gadget(card)) else continue
     has_cue = morning.cues.any(cue => cue.card == card)
-    if not has_cue and card.changes(room).has(question.missing) { return :never_set_off(card) }
+    if has_cue or not card.changes(room).has(question.missing) { continue }
+    return if built.loose_end(card) is some(end) {
+      :loose_string(card, end)
+    } else {
+      :looped_strings(card)
+    }
   }
 
   if question.missing is :at(place) {

@@ -47,7 +47,7 @@ test "a supplier may be too late, never set off, or still in the hand" {
   var built = chain([(:buttering_arm, :bedroom), (:boot_jack, :hall)])
   expect why_not(built, :no(:buttered))[1].lead == :still_in_hand(:toaster)
   built.lay(:toaster, :kitchen)
-  expect why_not(built, :no(:buttered))[1].lead == :never_set_off(:toaster)
+  expect why_not(built, :no(:buttered))[1].lead == :loose_string(:toaster, :toaster)
   built.tie(:toaster, :gadget(:boot_jack))
   expect why_not(built, :no(:buttered))[1].lead
     == :too_late(Cue { minute: 7, shelf: 8, card: :toaster })

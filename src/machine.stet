@@ -44,6 +44,21 @@ pub fn Machine.shelf_of(self, card: Card) -> Shelf? {
 
 pub fn Machine.trigger_of(self, card: Card) -> Trigger? { @shelves[try @shelf_of(card)]?.trigger }
 
+// Follows the strings back from a card to one that has no trigger. Returns none if they lead to the
+// clock, or round in a loop.
+pub fn Machine.loose_end(self, card: Card) -> Card? {
+  var current = card
+  for _ in 0..shelf_count {
+    match @trigger_of(current) {
+      none => return current
+      some(:clock) => return none
+      some(:gadget(puller)) => current = puller
+    }
+  }
+
+  none
+}
+
 // The room in which a trigger stands, or none for a card that isn't laid.
 pub fn Machine.room_with(self, trigger: Trigger) -> Place? {
   match trigger {

@@ -93,3 +93,8 @@ pub fn Morning.ending(self, job: Job) -> Ending {
   if @last_world().place != :street { return :overslept }
   if @unmet_goals(job).is_empty() { :success } else { :not_presentable }
 }
+
+// The minute at which he leaves or wakes.
+pub fn Morning.end_minute(self, job: Job) -> Int {
+  if goes_on(@last_world()) { job.last_minute + 1 } else { @cues[@fired_count() - 1].minute }
+}
