@@ -2,11 +2,18 @@
 import ./cards { Card }
 import ./dealer { Day, Deal, Week }
 import ./machine { Direction, Machine, Refusal, Trigger }
+import ./morning { Morning }
 import ./world { Place }
 
 pub type Mode =
   | building
   | tying  // choosing what sets off the selected card
+  | watching(Replay)
+
+// Page 0 is dawn. Then there's a page for each gadget that fired, and one for the ending.
+pub data Replay { morning: Morning, page: Size = 0 }
+
+pub fn Replay.last_page(self) -> Size { @morning.fired_count() + 1 }
 
 pub type App {
   pub readonly deal: Deal,
@@ -57,6 +64,15 @@ pub fn App.take_back(edit self) {
 pub fn App.shift(edit self, direction: Direction) {
   card = @card()
   _ = @try_edit((edit built) => built.shift(card, direction))
+}
+
+pub fn App.start_morning(edit self) {
+  @mode = :watching(Replay { morning: Morning.new(@built, @deal.job) })
+}
+
+// Does nothing if the morning has no such page.
+pub fn App.turn_to(edit self, page: Int) {
+  if edit @mode is :watching(replay) and 0 <= page <= replay.last_page() { replay.page = page }
 }
 
 // Makes a change to the machine and returns true, or says why it can't be made.

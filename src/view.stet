@@ -2,6 +2,7 @@
 import extra/term_ui as ui
 import ./app { App }
 import ./house
+import ./playback
 import ./workshop
 
 const min_rows = 24
@@ -22,10 +23,17 @@ pub fn show(edit state: App) {
       ui.column(
         height: :fill,
         padding: ((columns - house.columns) / 2, 0),
-        () => workshop.show(edit state),
+        () => screen(edit state),
       )
     }
   })
 
   if ui.is_pressed(:char('q')) { ui.quit() }
+}
+
+fn screen(edit state: App) {
+  match state.mode {
+    :building | :tying => workshop.show(edit state)
+    :watching(replay) => playback.show(edit state, replay)
+  }
 }

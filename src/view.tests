@@ -72,3 +72,36 @@ test "a screen of any size can be drawn" (columns: u8, rows: u8) {
   shown = render(edit session, edit state)
   expect shown.contains("Bedroom") == (columns >= 80 and rows >= 24)
 }
+
+// Builds a single chain that wins this Monday.
+const winning_keys = "a10f1ag1fd1gb2dh3bi3hc3ie4c"
+
+test "Space steps through the morning, and the left arrow steps back" {
+  expect screen_after("{winning_keys} ").contains("The inventor snores.")
+  second = screen_after("{winning_keys}   ")
+  expect second.contains("7:04 The Trouser Hoist hauls his trousers up.")
+  expect second.contains("up, trousers on") and second.contains("←a 7:04✓")
+  expect second.contains("Clock 7:04") and not second.contains("7:05✓")
+  expect screen_after("{winning_keys}    {left}") == second
+  expect screen_after("{winning_keys} {left}") == screen_after("{winning_keys} ")
+}
+
+test "Enter skips to the end, and stepping stops there" {
+  ending = screen_after("{winning_keys} \r")
+  expect ending.contains("7:20 He strolls off to work")
+  expect screen_after(winning_keys + " ".repeat(20)) == ending
+}
+
+test "a mishap is shown with its cause, and the machine can then be mended" {
+  buttered = screen_after("i10  ")
+  expect buttered.contains("The Buttering Arm misfires, and butters him")
+  expect buttered.contains("Missing: toast. The Toaster is still in your")
+  expect screen_after("i10  {escape}") == screen_after("i10")
+  expect screen_after("i10 \r\r") == screen_after("i10")
+}
+
+test "a long report can be scrolled" {
+  tangle = "i10b2ic3be4cf10 \r"
+  expect not screen_after(tangle).contains("Missing: unbuttered")
+  expect screen_after(tangle + down.repeat(20)).contains("Missing: unbuttered")
+}

@@ -72,6 +72,7 @@ fn building_keys(edit state: App) {
     ("1-4", "lay"),
     ("t", "tie"),
     ("x", "take back"),
+    ("Space", "run"),
     ("q", "quit"),
   ])
 
@@ -87,6 +88,7 @@ fn building_keys(edit state: App) {
     if ui.is_pressed(:char(Char(u8('1' + position)))) { state.lay(room) }
   }
 
+  if ui.is_pressed(:char(' ')) { state.start_morning() }
   if ui.is_pressed(:char('t')) { state.start_tying() }
   if ui.is_pressed(:char('x')) { state.take_back() }
   if ui.is_pressed(:char('-')) { state.shift(:up) }
