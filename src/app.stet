@@ -3,6 +3,7 @@ import ./cards { Card }
 import ./dealer { Day, Deal, Week }
 import ./machine { Direction, Machine, Refusal, Trigger }
 import ./morning { Morning }
+import ./timetable { cues_of }
 import ./world { Place }
 
 pub type Mode =
@@ -15,6 +16,9 @@ pub data Replay { morning: Morning, page: Size = 0 }
 
 pub fn Replay.last_page(self) -> Size { @morning.fired_count() + 1 }
 
+// What undo brings back.
+data Snapshot { deal: Deal, built: Machine, selected: Size } where selected < deal.hand.size
+
 pub type App {
   pub readonly deal: Deal,
   pub readonly built: Machine = Machine.new(),
@@ -22,6 +26,7 @@ pub type App {
   pub readonly mode: Mode = :building,
   // Why the last key did nothing, or what else it did.
   pub readonly notice: Text = "",
+  past: List<Snapshot> = [],
 }
   claim @selected < @deal.hand.size
 
@@ -75,6 +80,65 @@ pub fn App.turn_to(edit self, page: Int) {
   if edit @mode is :watching(replay) and 0 <= page <= replay.last_page() { replay.page = page }
 }
 
+// Makes the machine one card more like the dealer's, going in the order that its gadgets fire.
+pub fn App.take_hint(edit self) {
+  solution = @deal.solution
+  for cue in cues_of(solution) {
+    gadget = solution.shelves[cue.shelf] else panic("a cue's shelf holds its gadget")
+    if @built.shelves[cue.shelf] == gadget { continue }
+
+    _ = @try_edit((edit built) => built.place(cue.shelf, gadget))
+    @select(@deal.hand.find(cue.card) else panic("the solution is made from the hand"))
+    @notice = "He mumbles, \"{cue.card.title()}... {cue.room().title}...\""
+    return
+  }
+
+  for position, card in copy @deal.hand {
+    if solution.shelf_of(card) is none and @built.shelf_of(card) is not none {
+      @select(position)
+      @take_back()
+      @notice = "He mumbles, \"No {card.title()}...\""
+      return
+    }
+  }
+
+  @notice = "He smiles in his sleep. Press Space to run it."
+}
+
+// Deals the same day of the next week.
+pub fn App.redeal(edit self) { @deal_afresh(@deal.week +% 1, @deal.day) }
+
+// After Friday comes the next week's Monday, and after the last week comes week 0.
+pub fn App.next_day(edit self) {
+  if Day.all.get(Int(@deal.day) + 1) is some(day) {
+    @deal_afresh(@deal.week, day)
+  } else {
+    @deal_afresh(@deal.week +% 1, :monday)
+  }
+}
+
+pub fn App.undo(edit self) {
+  if @past.pop() is some(snapshot) {
+    self = App {
+      deal: snapshot.deal,
+      built: snapshot.built,
+      selected: snapshot.selected,
+      past: replace(edit @past, []),
+    }
+  } else {
+    @notice = "There's nothing to undo."
+  }
+}
+
+fn App.deal_afresh(edit self, week: Week, day: Day) {
+  @remember()
+  self = App { deal: Deal.new(week, day), past: replace(edit @past, []) }
+}
+
+fn App.remember(edit self) {
+  @past.push(Snapshot { deal: @deal, built: @built, selected: @selected })
+}
+
 // Makes a change to the machine and returns true, or says why it can't be made.
 fn App.try_edit(edit self, change: fn(edit Machine) fails Refusal) -> Bool {
   var changed = @built
@@ -83,6 +147,7 @@ fn App.try_edit(edit self, change: fn(edit Machine) fails Refusal) -> Bool {
     return false
   }
 
+  if changed != @built { @remember() }
   @built = changed
   true
 }

@@ -74,9 +74,15 @@ pub fn Machine.lay(edit self, card: Card, room: Place) {
   if @room_with(:gadget(card)) == room { return }
 
   shelf = @free_shelf(room) else fail Refusal.room_is_full
-  trigger = @trigger_of(card)
-  if @shelf_of(card) is some(former) { @shelves[former] = none }
-  @shelves[shelf] = Gadget { card, trigger }
+  @place(shelf, Gadget { card, trigger: @trigger_of(card) })
+}
+
+// Puts a gadget on just that shelf. Whatever was there goes back to the hand.
+pub fn Machine.place(edit self, shelf: Shelf, gadget: Gadget) {
+  require gadget.card.fits(room_of(shelf))
+
+  if @shelf_of(gadget.card) is some(former) { @shelves[former] = none }
+  @shelves[shelf] = gadget
   @cut_loose_strings()
 }
 

@@ -78,7 +78,16 @@ fn show_facts(now: World) {
 }
 
 fn keys(edit state: App, replay: Replay) {
-  if replay.page == replay.last_page() {
+  is_over = replay.page == replay.last_page()
+  if is_over and replay.morning.ending(state.deal.job) is :success {
+    panels.key_line(state, [
+      ("Enter", "next day"),
+      ("←", "back"),
+      ("Esc", "workshop"),
+      ("q", "quit"),
+    ])
+    if ui.is_pressed(:enter) { state.next_day() }
+  } else if is_over {
     panels.key_line(state, [("Enter", "workshop"), ("←", "back"), ("↑↓", "scroll"), ("q", "quit")])
     if ui.is_pressed(:enter) { state.back_to_building() }
   } else {

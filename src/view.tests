@@ -105,3 +105,19 @@ test "a long report can be scrolled" {
   expect not screen_after(tangle).contains("Missing: unbuttered")
   expect screen_after(tangle + down.repeat(20)).contains("Missing: unbuttered")
 }
+
+test "a win leads to the next day, through the whole week" {
+  var state = App.new(1, :monday)
+  for day in [
+    "Tuesday, week 1", "Wednesday, week 1", "Thursday, week 1", "Friday, week 1", "Monday, week 2",
+  ] {
+    expect type_into(edit state, "w".repeat(16) + " \r").contains("It works!")
+    expect type_into(edit state, "\r").contains(day)
+  }
+}
+
+test "r deals again, s skips a day, and u undoes either" {
+  expect screen_after("r").contains("Monday, week 2")
+    and screen_after("s").contains("Tuesday, week 1")
+  expect screen_after("a10rsuu") == screen_after("a10")
+}

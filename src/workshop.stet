@@ -72,6 +72,8 @@ fn building_keys(edit state: App) {
     ("1-4", "lay"),
     ("t", "tie"),
     ("x", "take back"),
+    ("u", "undo"),
+    ("w", "hint"),
     ("Space", "run"),
     ("q", "quit"),
   ])
@@ -91,6 +93,10 @@ fn building_keys(edit state: App) {
   if ui.is_pressed(:char(' ')) { state.start_morning() }
   if ui.is_pressed(:char('t')) { state.start_tying() }
   if ui.is_pressed(:char('x')) { state.take_back() }
+  if ui.is_pressed(:char('u')) { state.undo() }
+  if ui.is_pressed(:char('w')) { state.take_hint() }
+  if ui.is_pressed(:char('r')) { state.redeal() }
+  if ui.is_pressed(:char('s')) { state.next_day() }
   if ui.is_pressed(:char('-')) { state.shift(:up) }
   if ui.is_pressed(:char('+')) or ui.is_pressed(:char('=')) { state.shift(:down) }
 }

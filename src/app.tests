@@ -1,0 +1,51 @@
+fn wins(state: App) -> Bool {
+  Morning.new(state.built, state.deal.job).ending(state.deal.job) is :success
+}
+
+test "hints turn any machine into one that wins" (day: Day, moves: List<(u8, Place, u8)>) {
+  var state = App.new(3, day)
+  hand = state.deal.hand
+  for (position, room, puller) in moves {
+    state.select(position % hand.size)
+    state.lay(room)
+    state.tie(:gadget(hand[puller % hand.size]))
+  }
+
+  for _ in hand { state.take_hint() }
+  expect wins(state)
+  state.take_hint()
+  expect state.notice == "He smiles in his sleep. Press Space to run it."
+}
+
+test "undo takes back each change, and skips keys that changed nothing" {
+  var state = App.new(1, :monday)
+  state.lay(:bedroom)
+  laid = state.built
+  state.tie(:clock)
+  state.shift(:up)
+  state.lay(:hall)
+  state.undo()
+  expect state.built == laid
+  state.undo()
+  expect state.built == Machine.new()
+  state.undo()
+  expect state.notice == "There's nothing to undo."
+}
+
+test "undo brings back a machine after a new deal" {
+  var state = App.new(1, :friday)
+  for _ in 0..5 { state.take_hint() }
+  before = state
+  if each(true, false) { state.redeal() } else { state.next_day() }
+  expect state.deal.week == 2 and state.built == Machine.new()
+  state.undo()
+  expect (state.deal, state.built, state.selected) == (before.deal, before.built, before.selected)
+}
+
+test "the days go round, even in the last week" {
+  var state = App.new(u32.max_value(), :thursday)
+  state.next_day()
+  expect (state.deal.week, state.deal.day) == (u32.max_value(), :friday)
+  state.next_day()
+  expect (state.deal.week, state.deal.day) == (0, :monday)
+}
