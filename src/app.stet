@@ -10,6 +10,8 @@ pub type Mode =
   | building
   | tying  // choosing what sets off the selected card
   | watching(Replay)
+  | reading_rules
+  | reading_cards
 
 // Page 0 is dawn. Then there's a page for each gadget that fired, and one for the ending.
 pub data Replay { morning: Morning, page: Size = 0 }
@@ -37,6 +39,10 @@ pub fn App.card(self) -> Card { @deal.hand[@selected] }
 pub fn App.clear_notice(edit self) { @notice.clear() }
 
 pub fn App.back_to_building(edit self) { @mode = :building }
+
+pub fn App.open_rules(edit self) { @mode = :reading_rules }
+
+pub fn App.spread_cards(edit self) { @mode = :reading_cards }
 
 // Does nothing if the hand has no card at that position.
 pub fn App.select(edit self, position: Int) {

@@ -42,6 +42,7 @@ fn run_on_screen(edit app: App) -> ui.Ending {
 fn main() -> u8 {
   options = cli.read<Options>("getting-up") catch e { return cli.report(e) }
   var app = App.new(options.week else u32(1 + Random.below(random_weeks)), options.day)
+  app.open_rules()
   ending = run_on_screen(edit app) catch e {
     return io.report(1, "getting-up: can't use the terminal: {e}")
   }

@@ -2,6 +2,7 @@
 import extra/term_ui as ui
 import ./app { App }
 import ./house
+import ./pages
 import ./playback
 import ./workshop
 
@@ -35,5 +36,7 @@ fn screen(edit state: App) {
   match state.mode {
     :building | :tying => workshop.show(edit state)
     :watching(replay) => playback.show(edit state, replay)
+    :reading_rules => pages.show_rules(edit state)
+    :reading_cards => pages.show_spread(edit state)
   }
 }

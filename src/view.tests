@@ -3,6 +3,9 @@
 //     a Tipping Bed   b Roller Rug   c Toy Railway   d Swinging Boot   e Revolving Door
 //     f Trouser Hoist   g Boot Jack   h Toaster   i Buttering Arm
 
+import ./dealer { Day }
+import ./styles
+
 const escape = "\x1b"
 const up = "\x1b[A"
 const down = "\x1b[B"
@@ -120,4 +123,40 @@ test "r deals again, s skips a day, and u undoes either" {
   expect screen_after("r").contains("Monday, week 2")
     and screen_after("s").contains("Tuesday, week 1")
   expect screen_after("a10rsuu") == screen_after("a10")
+}
+
+test "the rules fit on the screen, and Enter closes them" {
+  expect screen_after("?").contains("A gadget fires once")
+    and screen_after("?").contains("To begin, try")
+  expect screen_after("a10?\r") == screen_after("a10")
+}
+
+test "Tab spreads the cards out, and puts them away" {
+  expect screen_after("\t").contains("h Toaster          4 3     nothing                   toast")
+  expect screen_after("\t\t") == screen_after("")
+}
+
+test "all of every card's face fits in the workshop" (week: u8, day: Day) {
+  var state = App.new(week, day)
+  for position, card in copy state.deal.hand {
+    shown = type_into(edit state, "{styles.letter_at(position)}")
+    expect not shown.contains("…")
+    if card.face().mishap is some(mishap) { expect shown.contains(mishap.story) }
+  }
+}
+
+// Letters and rooms are what take a machine somewhere, so there are more of those.
+const all_keys = "abcdefghijklmnop1234123412340000ttxuwwww-+rs?\t   \r\x1b"
+
+test "no keys crash the game, or lay a card from outside the hand" (day: Day, choices: List<u8>) {
+  var state = App.new(2, day)
+  for choice in choices {
+    _ = type_into(edit state, "{Char(all_keys[choice % all_keys.size])}")
+    for slot in state.built.shelves {
+      if slot is some(gadget) { expect state.deal.hand.has(gadget.card) }
+    }
+  }
+
+  // Whatever was built, its morning can be told to the end.
+  expect type_into(edit state, escape + " ".repeat(20)).contains("The end")
 }

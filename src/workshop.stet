@@ -71,10 +71,10 @@ fn building_keys(edit state: App) {
     ("a-{last}", "pick"),
     ("1-4", "lay"),
     ("t", "tie"),
-    ("x", "take back"),
-    ("u", "undo"),
-    ("w", "hint"),
+    ("x", "remove"),
+    ("Tab", "cards"),
     ("Space", "run"),
+    ("?", "more"),
     ("q", "quit"),
   ])
 
@@ -93,6 +93,8 @@ fn building_keys(edit state: App) {
   if ui.is_pressed(:char(' ')) { state.start_morning() }
   if ui.is_pressed(:char('t')) { state.start_tying() }
   if ui.is_pressed(:char('x')) { state.take_back() }
+  if ui.is_pressed(:tab) { state.spread_cards() }
+  if ui.is_pressed(:char('?')) { state.open_rules() }
   if ui.is_pressed(:char('u')) { state.undo() }
   if ui.is_pressed(:char('w')) { state.take_hint() }
   if ui.is_pressed(:char('r')) { state.redeal() }

@@ -30,7 +30,7 @@ fn main() {
   terminal = Exec.stream(child, :input) else panic("it has no terminal")
   var screen = tui.Pane.new(80, 24, 0)
   wait_for(terminal, edit screen, "Getting Up Machine")
-  terminal.add("a10".bytes)
+  terminal.add("\ra10".bytes)
   wait_for(terminal, edit screen, "←0 7:02")
   terminal.add("q".bytes)
 
