@@ -29,13 +29,21 @@ pub fn trace_back(
 ) -> List<Finding> {
   require step < morning.worlds.size
   claim every finding in result { is_true(morning.worlds, finding) }
+  claim every missing in wanted {
+    morning.worlds[step].meets(missing)
+      or any finding in result { finding.step == step and finding.missing == missing }
+  }
 
   var findings = List<Finding>(), explained = Set<Size>()
-  var questions = List<Question>()
-  for missing in reverse wanted { questions.push(Question { depth: 0, step, missing }) }
+  var questions = wanted.reversed().map(missing => Question { depth: 0, step, missing })
 
   while questions.pop() is some(question) {
     invariant every finding in findings { is_true(morning.worlds, finding) }
+    invariant every missing in wanted {
+      morning.worlds[step].meets(missing)
+        or (any finding in findings { finding.step == step and finding.missing == missing })
+        or (any open in questions { open.step == step and open.missing == missing })
+    }
 
     if morning.worlds[question.step].meets(question.missing) { continue }
     finding = answer(morning, built, hand, question)
