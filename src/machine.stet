@@ -23,6 +23,11 @@ pub data Gadget { card: Card, trigger: Trigger? = none }
 pub type Refusal = wrong_room | room_is_full | not_laid(Card) | own_trigger | out_of_reach
 
 pub type Machine { pub readonly shelves: [Gadget?; shelf_count] = [none; shelf_count] }
+  // Each card is in a room that it names.
+  claim every shelf in 0..shelf_count {
+    if @shelves[shelf] is some(gadget) { gadget.card.fits(room_of(shelf)) }
+  }
+
   // No card is on two shelves.
   claim every one in 0..shelf_count {
     every other in 0..shelf_count {
@@ -79,7 +84,7 @@ pub fn Machine.lay(edit self, card: Card, room: Place) {
 
 // Puts a gadget on just that shelf. Whatever was there goes back to the hand.
 pub fn Machine.place(edit self, shelf: Shelf, gadget: Gadget) {
-  require gadget.card.fits(room_of(shelf))
+  proved require gadget.card.fits(room_of(shelf))
 
   if @shelf_of(gadget.card) is some(former) { @shelves[former] = none }
   @shelves[shelf] = gadget
