@@ -1,3 +1,4 @@
+import ./machine { Gadget, room_of }
 import ./machines { chain, good_layout }
 
 test "a hand of any week wins, and has no card twice" (week: Week, day: Day) {
@@ -41,4 +42,19 @@ test "the dealer's check rejects a card from outside the hand, and a machine tha
   expect can_win(hand, built, job)
   expect not can_win(hand[1..], built, job)
   expect not can_win(hand, built, Job { ..job, last_minute: 19 })
+}
+
+test "a player can build the dealer's machine by laying and tying" (week: Week, day: Day) {
+  set_time_limit(120s)
+  solution = Deal.new(week, day).solution
+  var built = Machine.new()
+  for shelf, slot in solution.shelves {
+    if slot is some(gadget) { built.lay(gadget.card, room_of(shelf)) }
+  }
+
+  for slot in solution.shelves {
+    if slot is some(Gadget { card, trigger: some(trigger) }) { built.tie(card, trigger) }
+  }
+
+  expect built == solution
 }

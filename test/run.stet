@@ -1,6 +1,6 @@
 // Types into the built program, PROGRAM, on a terminal of its own, and checks what it draws.
 //
-// Keep this to starting, a key or two and quitting. Test whole screens with a ui.Session.
+// It plays a Friday, which has the largest hand, and wins it by hints.
 import exec
 import net
 import settings
@@ -25,13 +25,18 @@ fn main() {
     input_permit: exec.any_input(),
   }
 
-  // To pass arguments, write "{program} ARG" in place of `program`.
   :started(child) = exec.start(program, options) else panic("it didn't start")
   terminal = Exec.stream(child, :input) else panic("it has no terminal")
   var screen = tui.Pane.new(80, 24, 0)
   wait_for(terminal, edit screen, "Getting Up Machine")
   terminal.add("\ra10".bytes)
-  wait_for(terminal, edit screen, "←0 7:02")
+  wait_for(terminal, edit screen, "a Tipping Bed     ←0 7:02")
+  terminal.add("ssss".bytes)
+  wait_for(terminal, edit screen, "Friday, week")
+  terminal.add("{"w".repeat(16)} \r".bytes)
+  wait_for(terminal, edit screen, "It works!")
+  terminal.add("\r".bytes)
+  wait_for(terminal, edit screen, "Monday, week")
   terminal.add("q".bytes)
 
   // Read to the end, since it can't end while the terminal's buffer is full.
