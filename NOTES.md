@@ -18,3 +18,20 @@ SPEC.md is a short brief. These are the readings that the program takes.
 5. A report names what was really missing, and the gadget that really removed it.
 6. I win only if he's out of the door, asleep, with all that the day asks for.
 7. He's never dressed in a silly order, such as trousers over boots.
+
+## Other rules
+- The clock stands in the Bedroom and pulls its strings at 7:00.
+- He goes Bedroom, Bathroom, Kitchen, Hall, street, and never back.
+- A room has four shelves, and a card that's laid takes the highest free one.
+- A gadget has one trigger, and can set off any number. One with no trigger, or on a loop of
+  strings, is shown as idle and never fires.
+- Moving a card or taking it back cuts the strings that no longer reach.
+- A misfire's mishap reaches him only if he's in that gadget's room.
+- A gadget that's due in the stated last minute still fires. He wakes in the next.
+- The morning stops as soon as he wakes or leaves, even partway through a minute.
+- Misfires and unplayed cards don't spoil a win, so a spare gadget can serve as a timer.
+- The time allowed is that of the dealer's machine plus 18, 10, 7, 4 or 2 minutes, from Monday to
+  Friday. A quicker machine may exist.
+- A hint may move or take back the player's own cards, even from a machine that would win.
+- Undo also brings back the hand and the machine from before a new deal or a new day.
+- Nothing is saved. To come back to a hand, give its week and day.
