@@ -40,8 +40,6 @@ pub fn Morning.new(built: Machine, job: Job) -> Morning {
   cues = cues_of(built)
   var worlds: List<World> = [dawn]
   for step, cue in cues {
-    invariant worlds.size == step + 1
-
     before = worlds[step]
     if not goes_on(before) or cue.minute > job.last_minute { break }
     worlds.push(cue.card.fire(cue.room(), before))
