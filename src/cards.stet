@@ -395,12 +395,23 @@ pub fn Card.changes_text(self) -> Text {
 
 // All that the gadget needs when it's laid in `room`.
 pub fn Card.needs(self, room: Place) -> List<Condition> {
+  claim every need: Condition {
+    result.has(need)
+      == (@face().needs.has(need) or (@face().role is not :works_alone and need == :at(room)))
+  }
+
   face = @face()
   if face.role is :works_alone { copy face.needs } else { [Condition.at(room)] + face.needs }
 }
 
 // All that the gadget brings about when it works in `room`.
 pub fn Card.changes(self, room: Place) -> List<Condition> {
+  claim every change: Condition {
+    result.has(change)
+      == (@face().changes.has(change)
+        or (@face().role is :moves_him and change == :at(room.onward())))
+  }
+
   face = @face()
   if face.role is :moves_him {
     [Condition.at(room.onward())] + face.changes
@@ -425,14 +436,31 @@ pub fn Card.fire(self, room: Place, before: World) -> World {
     every change in @changes(room) { result.meets(change) }
   }
 
+  // It makes no others: only a mover moves him, and each fact that its card leaves out is kept.
+  claim if every need in @needs(room) { before.meets(need) } {
+    result.place == (if @face().role is :moves_him { room.onward() } else { before.place })
+      and every fact: Fact {
+        result.has(fact) == before.has(fact)
+          or @face().changes.has(if result.has(fact) { :yes(fact) } else { :no(fact) })
+      }
+  }
+
   // With a need unmet, he stays where he is, and only the card's mishap can happen.
   claim if any need in @needs(room) { not before.meets(need) } {
     result.place == before.place and every fact: Fact {
-      result.has(fact) == (before.has(fact) or @mishap(room, before)?.fact == fact)
+      result.has(fact)
+        == (before.has(fact) or (before.place == room and @face().mishap?.fact == fact))
     }
   }
 
   claim is_sensible(before, result)
+
+  // Whatever a card says, he never skips a room or goes back, and a mishap can't reach him from
+  // afar.
+  claim result.place == before.place or Int(result.place) == Int(before.place) + 1
+  claim if before.place != room {
+    every harm: Mishap { result.has(harm.fact) == before.has(harm.fact) }
+  }
 
   var after = before
   if @can_work(room, before) {

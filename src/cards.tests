@@ -33,14 +33,44 @@ test "trousers don't go on over boots" {
   expect Card.trouser_hoist.fire(:hall, booted) == booted
 }
 
-test "a gadget that works changes only what its card says" (card: Card, extra: List<Fact>) {
-  room = card.face().rooms[0]
-  var before = world_with(room, extra)
-  for need in card.needs(room) { before.bring_about(need) }
-  after = card.fire(room, before)
-  changes = card.changes(room)
-  for fact in Fact.all {
-    expect after.has(fact)
-      == (changes.has(:yes(fact)) or (before.has(fact) and not changes.has(:no(fact))))
+test "a gadget that works changes only what its card says" (start: Place, extra: List<Fact>) {
+  for card in Card.all {
+    face = card.face()
+    for room in face.rooms {
+      var before = world_with(start, extra)
+      for need in card.needs(room) { before.bring_about(need) }
+      after = card.fire(room, before)
+      expect after.place
+        == if face.role is :moves_him { Place.all[Int(room) + 1] } else { before.place }
+      for fact in Fact.all {
+        expect after.has(fact)
+          == (face.changes.has(:yes(fact))
+            or (before.has(fact) and not face.changes.has(:no(fact))))
+      }
+    }
   }
+}
+
+// The player knows the rules only by these words, so they have to leave nothing out.
+test "a card's words are just what it needs and changes, in each of its rooms" {
+  card = each(Card.all)
+  for room in card.face().rooms {
+    needs = card.needs(room).map(need => if need == :at(room) { "him here" } else { need.label() })
+    expect card.needs_text() == if needs.is_empty() { "nothing" } else { needs.join(", ") }
+
+    changes = card.changes(room).map(change => match change {
+      :at(:street) => "to the street"
+      :at(_) => "to the next room"
+      else => change.label()
+    })
+
+    expect card.changes_text() == changes.join(", ")
+  }
+}
+
+test "no two cards have one title, and no two conditions have one label" {
+  expect Set.of(Card.all.map(card => card.title())).size == Card.all.size
+  conditions = Fact.all.flat_map(fact => [Condition.yes(fact), :no(fact)])
+    + Place.all.map(place => Condition.at(place))
+  expect Set.of(conditions.map(condition => condition.label())).size == conditions.size
 }

@@ -72,6 +72,10 @@ pub fn World.meets(self, condition: Condition) -> Bool {
 
 pub fn World.bring_about(edit self, condition: Condition) {
   claim @meets(condition)
+  claim condition is :at(_) or @place == old @place
+  claim every fact: Fact {
+    condition == :yes(fact) or condition == :no(fact) or @has(fact) == (old self).has(fact)
+  }
 
   match condition {
     :yes(fact) => @facts[Int(fact)] = true
