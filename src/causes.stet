@@ -34,26 +34,54 @@ pub fn trace_back(
       or any finding in result { finding.step == step and finding.missing == missing }
   }
 
+  // Nothing is named but what was asked about, or a need of a gadget that fired earlier.
+  claim every finding in result { is_relevant(morning, step, wanted, finding.question()) }
+
+  // Each gadget that a finding blames is followed up, with every need that it was missing.
+  claim every finding in result {
+    if finding.remover is some(remover) { is_explained(morning, result, remover) }
+  }
+
+  claim every finding in result {
+    if finding.lead is some(:misfired(misfire)) { is_explained(morning, result, misfire) }
+  }
+
   var findings = List<Finding>(), explained = Set<Size>()
-  var questions = wanted.reversed().map(missing => Question { depth: 0, step, missing })
+  var questions = questions_on(wanted, step, 0)
 
   while questions.pop() is some(question) {
     invariant every finding in findings { is_true(morning.worlds, finding) }
     invariant every missing in wanted {
       morning.worlds[step].meets(missing)
-        or (any finding in findings { finding.step == step and finding.missing == missing })
-        or (any open in questions { open.step == step and open.missing == missing })
+        or is_answered(findings, step, missing)
+        or is_open(questions, step, missing)
     }
+
+    invariant every finding in findings { is_relevant(morning, step, wanted, finding.question()) }
+    invariant every open in questions { is_relevant(morning, step, wanted, open) }
+    invariant every finding in findings {
+      if finding.remover is some(remover) { morning.worked(remover) or explained.has(remover) }
+    }
+
+    invariant every finding in findings {
+      if finding.lead is some(:misfired(misfire)) { explained.has(misfire) }
+    }
+
+    invariant every done in explained { is_covered(morning, findings, questions, done) }
 
     if morning.worlds[question.step].meets(question.missing) { continue }
     finding = answer(morning, built, hand, question)
     findings.push(finding)
-    for misfire in reverse misfires_behind(morning, finding) {
+    misfires = misfires_behind(morning, finding)
+    spec explained_before = explained
+    for at, misfire in reverse misfires {
+      invariant every done in explained_before { explained.has(done) }
+      invariant every done in misfires[at..] { explained.has(done) }
+      invariant every done in explained { is_covered(morning, findings, questions, done) }
+
       if explained.has(misfire) { continue }
       explained.add(misfire)
-      for missing in reverse morning.missing_at(misfire) {
-        questions.push(Question { depth: finding.depth + 1, step: misfire, missing })
-      }
+      questions.append(questions_on(morning.missing_at(misfire), misfire, finding.depth + 1))
     }
   }
 
@@ -71,12 +99,57 @@ spec fn is_true(worlds: [World], finding: Finding) -> Bool {
   }
 }
 
+spec fn is_relevant(morning: Morning, step: Size, wanted: [Condition], asked: Question) -> Bool {
+  if asked.depth == 0 { return asked.step == step and wanted.has(asked.missing) }
+  asked.step < step < morning.worlds.size and morning.missing_at(asked.step).has(asked.missing)
+}
+
+spec fn is_explained(morning: Morning, findings: [Finding], step: Size) -> Bool {
+  step < morning.fired_count()
+    and every need in morning.missing_at(step) { is_answered(findings, step, need) }
+}
+
+// Each need that was missing at this step has been explained, or is waiting to be.
+spec fn is_covered(
+  morning: Morning,
+  findings: [Finding],
+  questions: [Question],
+  step: Size,
+) -> Bool {
+  step < morning.fired_count() and every need in morning.missing_at(step) {
+    is_answered(findings, step, need) or is_open(questions, step, need)
+  }
+}
+
+spec fn is_answered(findings: [Finding], step: Size, missing: Condition) -> Bool {
+  any finding in findings { finding.step == step and finding.missing == missing }
+}
+
+spec fn is_open(questions: [Question], step: Size, missing: Condition) -> Bool {
+  any open in questions { open.step == step and open.missing == missing }
+}
+
 data Question { depth: Size, step: Size, missing: Condition }
+
+spec fn Finding.question(self) -> Question {
+  Question { depth: @depth, step: @step, missing: @missing }
+}
+
+// These go on a stack, so they're last first.
+fn questions_on(wanted: [Condition], step: Size, depth: Size) -> List<Question> {
+  claim every missing in wanted { is_open(result, step, missing) }
+  claim every open in result {
+    open.depth == depth and open.step == step and wanted.has(open.missing)
+  }
+
+  wanted.reversed().map(missing => Question { depth, step, missing })
+}
 
 fn answer(morning: Morning, built: Machine, hand: [Card], question: Question) -> Finding {
   require question.step < morning.worlds.size
   require not morning.worlds[question.step].meets(question.missing)
-  claim is_true(morning.worlds, result)
+  claim is_true(morning.worlds, result) and result.question() == question
+  claim if result.lead is some(:misfired(misfire)) { misfire < question.step }
 
   Question { depth, step, missing } = question
   remover = morning.worlds[..step].find_last_where(world => world.meets(missing))

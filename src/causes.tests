@@ -64,6 +64,17 @@ test "a condition that holds needs no explaining" {
   expect why_not(chain(good_layout), :yes(:fed)).is_empty()
 }
 
+test "a misfire lists all of its unmet needs, and none that was met" {
+  built = chain([(:tipping_bed, :bedroom), (:trouser_hoist, :bedroom), (:sponge_wheel, :bathroom)])
+  expect Morning.new(built, job).missing_at(2) == [:at(:bathroom), :yes(:hot_water), :no(:trousers)]
+}
+
+// This goes back to the card, since the trace itself starts from `missing_at`.
+fn unmet_needs(morning: Morning, step: Size) -> List<Condition> {
+  cue = morning.cues[step]
+  cue.card.needs(cue.room()).filter(need => not morning.worlds[step].meets(need))
+}
+
 test "every misfire is explained, and so is each one that a finding names" (edits: List<Edit>) {
   var built = chain([
     (:tipping_bed, :bedroom),
@@ -83,12 +94,12 @@ test "every misfire is explained, and so is each one that a finding names" (edit
   for step in 0..morning.fired_count() {
     findings = trace_back(morning, built, few_cards, step, morning.missing_at(step))
     expect findings.filter(finding => finding.depth == 0).map(finding => finding.missing)
-      == morning.missing_at(step)
+      == unmet_needs(morning, step)
     for finding in findings {
       if finding.lead is some(:misfired(misfire)) { expect not morning.worked(misfire) }
       for misfire in misfires_behind(morning, finding) {
         expect findings.filter(other => other.step == misfire).map(other => other.missing)
-          == morning.missing_at(misfire)
+          == unmet_needs(morning, misfire)
       }
     }
   }

@@ -61,7 +61,11 @@ pub fn Morning.last_world(self) -> World { @worlds[@fired_count()] }
 // The needs that weren't met when the gadget at this step fired.
 pub fn Morning.missing_at(self, step: Size) -> List<Condition> {
   require step < @fired_count()
-  claim every need in result { not @worlds[step].meets(need) }
+  claim every need: Condition {
+    result.has(need)
+      == (@cues[step].card.needs(@cues[step].room()).has(need) and not @worlds[step].meets(need))
+  }
+
   claim result.is_empty() == @cues[step].card.can_work(@cues[step].room(), @worlds[step])
 
   cue = @cues[step]
@@ -70,6 +74,8 @@ pub fn Morning.missing_at(self, step: Size) -> List<Condition> {
 
 pub fn Morning.worked(self, step: Size) -> Bool {
   require step < @fired_count()
+  claim result
+    == every need in @cues[step].card.needs(@cues[step].room()) { @worlds[step].meets(need) }
 
   @missing_at(step).is_empty()
 }
@@ -86,6 +92,8 @@ pub fn Morning.ending(self, job: Job) -> Ending {
     == (last.place == :street
       and not (last.has(:awake) or last.has(:wet) or last.has(:buttered))
       and every fact in job.wants { last.has(fact) })
+  claim (result is :woken) == last.has(:awake)
+  claim (result is :overslept) == (not last.has(:awake) and last.place != :street)
 
   if @last_world().has(:awake) { return :woken }
   if @last_world().place != :street { return :overslept }
