@@ -22,30 +22,45 @@ pub data Gadget { card: Card, trigger: Trigger? = none }
 
 pub type Refusal = wrong_room | room_is_full | not_laid(Card) | own_trigger | out_of_reach
 
-pub type Machine { pub readonly shelves: [Gadget?; shelf_count] = [none; shelf_count] }
+pub type Shelves = [Gadget?; shelf_count]
+
+pub type Machine { pub readonly shelves: Shelves = [none; shelf_count] }
   // Each card is in a room that it names.
   claim every shelf in 0..shelf_count {
     if @shelves[shelf] is some(gadget) { gadget.card.fits(room_of(shelf)) }
   }
 
   // No card is on two shelves.
-  claim every one in 0..shelf_count {
+  claim has_no_card_twice(@shelves)
+
+  // Each string comes from the clock or from another gadget that's laid, and is within reach.
+  claim every shelf in 0..shelf_count { is_well_tied(@shelves, shelf) }
+
+spec fn has_no_card_twice(shelves: Shelves) -> Bool {
+  every one in 0..shelf_count {
     every other in 0..shelf_count {
-      if @shelves[one] is some(first) and @shelves[other] is some(second) and one != other {
+      if shelves[one] is some(first) and shelves[other] is some(second) and one != other {
         first.card != second.card
       }
     }
   }
+}
+
+spec fn is_well_tied(shelves: Shelves, shelf: Shelf) -> Bool {
+  match shelves[shelf]?.trigger {
+    none => true
+    some(:clock) => Place.bedroom.reaches(room_of(shelf))
+    some(:gadget(puller)) => any source in 0..shelf_count {
+      source != shelf
+        and shelves[source]?.card == puller
+        and room_of(source).reaches(room_of(shelf))
+    }
+  }
+}
 
 pub fn Machine.new() -> Machine { Machine {} }
 
-pub fn Machine.shelf_of(self, card: Card) -> Shelf? {
-  for shelf in 0..shelf_count {
-    if @shelves[shelf]?.card == card { return shelf }
-  }
-
-  none
-}
+pub fn Machine.shelf_of(self, card: Card) -> Shelf? { shelf_in(@shelves, card) }
 
 pub fn Machine.trigger_of(self, card: Card) -> Trigger? { @shelves[try @shelf_of(card)]?.trigger }
 
@@ -65,12 +80,7 @@ pub fn Machine.loose_end(self, card: Card) -> Card? {
 }
 
 // The room in which a trigger stands, or none for a card that isn't laid.
-pub fn Machine.room_with(self, trigger: Trigger) -> Place? {
-  match trigger {
-    :clock => :bedroom
-    :gadget(card) => room_of(try @shelf_of(card))
-  }
-}
+pub fn Machine.room_with(self, trigger: Trigger) -> Place? { room_in(@shelves, trigger) }
 
 // Puts the card on the room's first free shelf. If it was elsewhere, it keeps the strings that
 // still reach.
@@ -88,25 +98,19 @@ pub fn Machine.place(edit self, shelf: Shelf, gadget: Gadget) {
 
   if @shelf_of(gadget.card) is some(former) { @shelves[former] = none }
   @shelves[shelf] = gadget
-  @cut_loose_strings()
+  cut_loose_strings(edit @shelves)
 }
 
 // Returns the card to the hand, and cuts the strings to and from it.
 pub fn Machine.take_back(edit self, card: Card) {
   shelf = @shelf_of(card) else fail Refusal.not_laid(card)
   @shelves[shelf] = none
-  @cut_loose_strings()
+  cut_loose_strings(edit @shelves)
 }
 
 // Why `trigger` can't set off `card`, or none if it can.
 pub fn Machine.tie_refusal(self, card: Card, trigger: Trigger) -> Refusal? {
-  room = @room_with(:gadget(card)) else return :not_laid(card)
-  if trigger is :gadget(puller) {
-    if puller == card { return :own_trigger }
-    if @shelf_of(puller) is none { return :not_laid(puller) }
-  }
-
-  if @room_with(trigger) is some(source) and source.reaches(room) { none } else { :out_of_reach }
+  tie_refusal_in(@shelves, card, trigger)
 }
 
 // Makes `trigger` the one thing that sets off `card`.
@@ -133,9 +137,54 @@ fn Machine.free_shelf(self, room: Place) -> Shelf? {
   none
 }
 
-fn Machine.cut_loose_strings(edit self) {
+// The rest take just the shelves, since they also run partway through a move, while a string may
+// still be out of reach.
+
+fn shelf_in(shelves: Shelves, card: Card) -> Shelf? {
+  claim if result is some(shelf) { shelves[shelf]?.card == card }
+  claim if result is none {
+    every shelf in 0..shelf_count { shelves[shelf]?.card != card }
+  }
+
   for shelf in 0..shelf_count {
-    Gadget { card, trigger: some(trigger) } = @shelves[shelf] else continue
-    if @tie_refusal(card, trigger) is not none { @shelves[shelf] = Gadget { card } }
+    if shelves[shelf]?.card == card { return shelf }
+  }
+
+  none
+}
+
+fn room_in(shelves: Shelves, trigger: Trigger) -> Place? {
+  match trigger {
+    :clock => :bedroom
+    :gadget(card) => room_of(try shelf_in(shelves, card))
+  }
+}
+
+fn tie_refusal_in(shelves: Shelves, card: Card, trigger: Trigger) -> Refusal? {
+  room = room_in(shelves, :gadget(card)) else return :not_laid(card)
+  if trigger is :gadget(puller) {
+    if puller == card { return :own_trigger }
+    if shelf_in(shelves, puller) is none { return :not_laid(puller) }
+  }
+
+  if room_in(shelves, trigger) is some(source) and source.reaches(room) {
+    none
+  } else {
+    :out_of_reach
+  }
+}
+
+fn cut_loose_strings(edit shelves: Shelves) {
+  proved require has_no_card_twice(shelves)
+  claim every shelf in 0..shelf_count {
+    shelves[shelf]?.card == (old shelves)[shelf]?.card
+      and shelves[shelf]?.trigger
+        == if is_well_tied(old shelves, shelf) { (old shelves)[shelf]?.trigger } else { none }
+  }
+
+  before = shelves
+  for shelf in 0..shelf_count {
+    Gadget { card, trigger: some(trigger) } = before[shelf] else continue
+    if tie_refusal_in(before, card, trigger) is not none { shelves[shelf] = Gadget { card } }
   }
 }

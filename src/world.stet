@@ -18,6 +18,9 @@ pub table Place.onward(self) -> Place {
 
 // A string can go through one wall or one floor.
 pub fn Place.reaches(self, other: Place) -> Bool {
+  // In the house, only the room that's diagonally opposite is too far.
+  claim if self != :street and other != :street { result == ((Int(self) - Int(other)).abs() != 2) }
+
   (@floor - other.floor).abs() + (@side - other.side).abs() <= 1
 }
 
