@@ -30,7 +30,11 @@ pub type Deal {
   pub readonly solution: Machine,
 }
   claim 1 <= @hand.size <= max_hand_size
-  claim can_win(@hand, @solution, @job)
+  claim @job.wants == @day.wants
+
+  // A player can build any machine whose cards are in the hand. See rebuild.stet.
+  claim @solution.is_made_from(@hand)
+  claim Morning.new(@solution, @job).ending(@job) is :success
 
 // Whether the machine is built from the hand, and does the job.
 fn can_win(hand: [Card], built: Machine, job: Job) -> Bool {
@@ -39,6 +43,8 @@ fn can_win(hand: [Card], built: Machine, job: Job) -> Bool {
 }
 
 pub fn Deal.new(week: Week, day: Day) -> Deal {
+  claim result.week == week and result.day == day
+
   var rng = random.stream(week, Int(day))
   loop {
     if try_to_deal(week, day, edit rng) is some(deal) { return deal }

@@ -58,6 +58,12 @@ spec fn is_well_tied(shelves: Shelves, shelf: Shelf) -> Bool {
   }
 }
 
+pub spec fn Machine.is_made_from(self, hand: [Card]) -> Bool {
+  every shelf in 0..shelf_count {
+    if @shelves[shelf] is some(gadget) { hand.has(gadget.card) }
+  }
+}
+
 pub fn Machine.new() -> Machine { Machine {} }
 
 pub fn Machine.shelf_of(self, card: Card) -> Shelf? { shelf_in(@shelves, card) }

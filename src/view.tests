@@ -3,7 +3,9 @@
 //     a Tipping Bed   b Roller Rug   c Toy Railway   d Swinging Boot   e Revolving Door
 //     f Trouser Hoist   g Boot Jack   h Toaster   i Buttering Arm
 
+import ./cards { Card }
 import ./dealer { Day }
+import ./machine { Gadget, Machine, room_of }
 import ./styles
 
 const escape = "\x1b"
@@ -117,6 +119,29 @@ test "a win leads to the next day, through the whole week" {
     expect type_into(edit state, "w".repeat(16) + " \r").contains("It works!")
     expect type_into(edit state, "\r").contains(day)
   }
+}
+
+// The keys that lay each card of a machine whose shelves have no gaps, and then tie them all.
+fn keys_to_build(target: Machine, hand: [Card]) -> Text {
+  var laying = "", tying = ""
+  for shelf, slot in target.shelves {
+    Gadget { card, trigger: some(trigger) } = slot else continue
+    letter = styles.letter_of(hand, card)
+    laying.add("{letter}{Int(room_of(shelf)) + 1}\r")
+    tying.add(match trigger {
+      :clock => "{letter}t0"
+      :gadget(puller) => "{letter}t{styles.letter_of(hand, puller)}"
+    })
+  }
+
+  laying + tying
+}
+
+test "any day can be won at the keyboard, without a hint" (week: u32, day: Day) {
+  set_time_limit(120s)
+  var state = App.new(week, day)
+  keys = keys_to_build(state.deal.solution, state.deal.hand)
+  expect type_into(edit state, "{keys} \r").contains("It works!")
 }
 
 test "r deals again, s skips a day, and u undoes either" {
