@@ -32,6 +32,15 @@ pub type App {
 }
   claim @selected < @deal.hand.size
 
+  // The machine has only cards that were dealt, now and after any undo.
+  claim @built.is_made_from(@deal.hand)
+  claim every snapshot in @past { snapshot.built.is_made_from(snapshot.deal.hand) }
+
+  // The morning that's shown is that of the machine in the house, on this day's job.
+  claim if @mode is :watching(replay) {
+    replay.morning == Morning.new(@built, @deal.job) and replay.page <= replay.last_page()
+  }
+
 pub fn App.new(week: Week, day: Day) -> App { App { deal: Deal.new(week, day) } }
 
 pub fn App.card(self) -> Card { @deal.hand[@selected] }
@@ -154,6 +163,9 @@ fn App.try_edit(edit self, change: fn(edit Machine) fails Refusal) -> Bool {
   }
 
   if changed != @built { @remember() }
+
+  // A morning belongs to the machine that ran it.
+  if @mode is :watching(_) { @mode = :building }
   @built = changed
   true
 }

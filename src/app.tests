@@ -49,3 +49,10 @@ test "the days go round, even in the last week" {
   state.next_day()
   expect (state.deal.week, state.deal.day) == (0, :monday)
 }
+
+test "a change to the machine ends the morning that was being watched" {
+  var state = App.new(1, :monday)
+  state.start_morning()
+  state.take_hint()
+  expect state.mode is :building
+}
