@@ -3,7 +3,7 @@ import ./cards { Card }
 import ./dealer { Day, Deal, Week }
 import ./machine { Direction, Machine, Refusal, Trigger }
 import ./morning { Morning }
-import ./timetable { cues_of }
+import ./timetable { cues_of, is_timetable_of }
 import ./world { Place }
 
 pub type Mode =
@@ -40,6 +40,8 @@ pub type App {
   claim if @mode is :watching(replay) {
     replay.morning == Morning.new(@built, @deal.job) and replay.page <= replay.last_page()
   }
+
+  claim if @mode is :watching(replay) { is_timetable_of(@built, replay.morning.cues) }
 
 pub fn App.new(week: Week, day: Day) -> App { App { deal: Deal.new(week, day) } }
 

@@ -472,6 +472,12 @@ pub fn Card.fire(self, room: Place, before: World) -> World {
   after
 }
 
+// So a gadget is never told that it comes too late for itself.
+pub proof fn no_card_supplies_its_own_need(card: Card, room: Place) {
+  require card.fits(room)
+  claim every need in card.needs(room) { not card.changes(room).has(need) }
+}
+
 // Nothing goes on over what belongs outside it, and he isn't washed in his clothes.
 pub spec fn is_sensible(before: World, after: World) -> Bool {
   comes_first(:trousers, :boots, before, after)

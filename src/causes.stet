@@ -1,8 +1,10 @@
 // Traces a missing condition back through the gadgets that caused it.
+part true_causes
+
 import ./cards { Card }
-import ./machine { Machine }
+import ./machine { Machine, room_of, shelf_count }
 import ./morning { Morning }
-import ./timetable { Cue }
+import ./timetable { Cue, clock_sets_off, has_cue, is_timetable_of }
 import ./world { Condition, Place, World }
 
 // A condition that was missing just before `step`, and why. `remover` is the step that took it
@@ -28,7 +30,9 @@ pub fn trace_back(
   wanted: [Condition],
 ) -> List<Finding> {
   require step < morning.worlds.size
+  proved require is_timetable_of(built, morning.cues) and built.is_made_from(hand)
   claim every finding in result { is_true(morning.worlds, finding) }
+  claim every finding in result { has_true_lead(morning, built, hand, finding) }
   claim every missing in wanted {
     morning.worlds[step].meets(missing)
       or any finding in result { finding.step == step and finding.missing == missing }
@@ -51,6 +55,7 @@ pub fn trace_back(
 
   while questions.pop() is some(question) {
     invariant every finding in findings { is_true(morning.worlds, finding) }
+    invariant every finding in findings { has_true_lead(morning, built, hand, finding) }
     invariant every missing in wanted {
       morning.worlds[step].meets(missing)
         or is_answered(findings, step, missing)
@@ -88,52 +93,7 @@ pub fn trace_back(
   findings
 }
 
-// The condition was missing. Its remover found it holding, and it has been missing ever since. If
-// there's no remover, it has been missing since dawn.
-spec fn is_true(worlds: [World], finding: Finding) -> Bool {
-  finding.step < worlds.size and match finding.remover {
-    some(remover) => remover < finding.step
-      and worlds[remover].meets(finding.missing)
-      and every since in remover + 1..=finding.step { not worlds[since].meets(finding.missing) }
-    none => every since in 0..=finding.step { not worlds[since].meets(finding.missing) }
-  }
-}
-
-spec fn is_relevant(morning: Morning, step: Size, wanted: [Condition], asked: Question) -> Bool {
-  if asked.depth == 0 { return asked.step == step and wanted.has(asked.missing) }
-  asked.step < step < morning.worlds.size and morning.missing_at(asked.step).has(asked.missing)
-}
-
-spec fn is_explained(morning: Morning, findings: [Finding], step: Size) -> Bool {
-  step < morning.fired_count()
-    and every need in morning.missing_at(step) { is_answered(findings, step, need) }
-}
-
-// Each need that was missing at this step has been explained, or is waiting to be.
-spec fn is_covered(
-  morning: Morning,
-  findings: [Finding],
-  questions: [Question],
-  step: Size,
-) -> Bool {
-  step < morning.fired_count() and every need in morning.missing_at(step) {
-    is_answered(findings, step, need) or is_open(questions, step, need)
-  }
-}
-
-spec fn is_answered(findings: [Finding], step: Size, missing: Condition) -> Bool {
-  any finding in findings { finding.step == step and finding.missing == missing }
-}
-
-spec fn is_open(questions: [Question], step: Size, missing: Condition) -> Bool {
-  any open in questions { open.step == step and open.missing == missing }
-}
-
 data Question { depth: Size, step: Size, missing: Condition }
-
-spec fn Finding.question(self) -> Question {
-  Question { depth: @depth, step: @step, missing: @missing }
-}
 
 // These go on a stack, so they're last first.
 fn questions_on(wanted: [Condition], step: Size, depth: Size) -> List<Question> {
@@ -148,6 +108,8 @@ fn questions_on(wanted: [Condition], step: Size, depth: Size) -> List<Question> 
 fn answer(morning: Morning, built: Machine, hand: [Card], question: Question) -> Finding {
   require question.step < morning.worlds.size
   require not morning.worlds[question.step].meets(question.missing)
+  proved require is_timetable_of(built, morning.cues) and built.is_made_from(hand)
+  claim has_true_lead(morning, built, hand, result)
   claim is_true(morning.worlds, result) and result.question() == question
   claim if result.lead is some(:misfired(misfire)) { misfire < question.step }
 
@@ -169,6 +131,16 @@ fn find_lead(
   question: Question,
   since: Size,
 ) -> Lead? {
+  proved require is_timetable_of(built, morning.cues) and built.is_made_from(hand)
+  proved require since <= question.step < morning.worlds.size
+  proved require every step in since..=question.step {
+    not morning.worlds[step].meets(question.missing)
+  }
+
+  proved require since == 0 or question.missing is not :at(_)
+  claim if result is some(lead) { is_true_lead(morning, built, hand, question, lead) }
+  claim if result is none and since == 0 { has_no_supplier(hand, question.missing) }
+
   for step in since..morning.cues.size {
     cue = morning.cues[step]
     if not cue.card.changes(cue.room()).has(question.missing) { continue }
@@ -182,6 +154,10 @@ fn find_lead(
     return if built.loose_end(card) is some(end) {
       :loose_string(card, end)
     } else {
+      prove not built.waits_on_clock(card) by {
+        if built.waits_on_clock(card) { clock_sets_off(built, morning.cues, card) }
+      }
+
       :looped_strings(card)
     }
   }

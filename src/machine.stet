@@ -1,4 +1,6 @@
 // The player's contraption: which card is on which shelf, and the strings between them.
+part proofs/machine
+
 import ./cards { Card }
 import ./world { Place }
 
@@ -73,8 +75,17 @@ pub fn Machine.trigger_of(self, card: Card) -> Trigger? { @shelves[try @shelf_of
 // Follows the strings back from a card to one that has no trigger. Returns none if they lead to the
 // clock, or round in a loop.
 pub fn Machine.loose_end(self, card: Card) -> Card? {
+  proved require @shelf_of(card) is not none
+  claim if result is some(end) {
+    @waits_on(card, end) and @shelf_of(end) is not none and @trigger_of(end) is none
+  }
+
+  claim if result is none { @waits_on_clock(card) or @waits_on_loop(card) }
+
   var current = card
-  for _ in 0..shelf_count {
+  for strings in 0..shelf_count {
+    invariant @upstream(card, strings) == current and @shelf_of(current) is not none
+
     match @trigger_of(current) {
       none => return current
       some(:clock) => return none
@@ -82,7 +93,33 @@ pub fn Machine.loose_end(self, card: Card) -> Card? {
     }
   }
 
+  proof long_chain_is_a_loop(self, card)
   none
+}
+
+// The gadget that's reached by following so many strings back from a card, if they go that far.
+pub spec fn Machine.upstream(self, card: Card, strings: Int) -> Card? {
+  if strings <= 0 { return card }
+  if @trigger_of(try @upstream(card, strings - 1)) is some(:gadget(puller)) { puller } else { none }
+}
+
+// A card counts as waiting on itself.
+pub spec fn Machine.waits_on(self, card: Card, other: Card) -> Bool {
+  any strings in 0..shelf_count { @upstream(card, strings) == other }
+}
+
+pub spec fn Machine.waits_on_clock(self, card: Card) -> Bool {
+  any strings in 0..shelf_count {
+    @upstream(card, strings) is some(first) and @trigger_of(first) == :clock
+  }
+}
+
+// Following the strings back from the card comes to one gadget twice.
+pub spec fn Machine.waits_on_loop(self, card: Card) -> Bool {
+  any again in 0..=shelf_count {
+    @upstream(card, again) is not none
+      and any first in 0..again { @upstream(card, first) == @upstream(card, again) }
+  }
 }
 
 // The room in which a trigger stands, or none for a card that isn't laid.

@@ -49,6 +49,17 @@ test "a card shifts between the shelves of its own room" {
   expect built.shelf_of(:boot_jack) == 7 and built.trigger_of(:boot_jack) == :clock
 }
 
+test "a loose end or a loop is found even if it takes all sixteen shelves" {
+  anywhere = Card.all.filter(card => card.face().rooms.size == 4)
+  var built = chain(List.filled_by(shelf_count, shelf => (anywhere[shelf], room_of(shelf))))
+  (first, last) = (anywhere[0], anywhere[shelf_count - 1])
+  expect built.loose_end(last) is none
+  built.tie(first, :gadget(last))
+  expect built.loose_end(last) is none
+  built.place(0, Gadget { card: first })
+  expect built.loose_end(last) == first
+}
+
 test "no edit leaves a card in a wrong room or a string out of reach" (edits: List<Edit>) {
   var built = chain([(:tipping_bed, :bedroom), (:boot_jack, :bathroom), (:roller_rug, :kitchen)])
   for step in edits {

@@ -27,6 +27,8 @@ pub type Morning { pub readonly cues: List<Cue>, pub readonly worlds: List<World
 
 pub fn Morning.new(built: Machine, job: Job) -> Morning {
   claim result.cues == cues_of(built)
+  claim terminates
+  claim never panics
 
   // Gadgets fire for just as long as he's asleep in the house and there's time.
   claim every step in 0..result.fired_count() {

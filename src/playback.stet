@@ -11,6 +11,8 @@ import ./world { Condition, Fact, World }
 const max_indent = 8
 
 pub fn show(edit state: App, replay: Replay) {
+  proved require state.mode == :watching(replay)
+
   scene = scene_of(state, replay)
   panels.stage(state, scene)
 
@@ -48,6 +50,8 @@ fn scene_of(state: App, replay: Replay) -> Scene {
 }
 
 fn report_of(state: App, replay: Replay) -> Report {
+  proved require state.mode == :watching(replay)
+
   if replay.page == 0 {
     Report { headline: "7:00 The inventor snores. The clock tugs its strings.", is_good: true }
   } else if replay.page < replay.last_page() {

@@ -4,6 +4,7 @@ import ./cards { Card }
 import ./machine { Machine }
 import ./morning { Job, Morning }
 import ./styles { time_of_day }
+import ./timetable { is_timetable_of }
 import ./world { Condition }
 
 // `causes` has a paragraph for each missing condition, with how deep in the chain of causes it is.
@@ -12,6 +13,7 @@ pub data Report { headline: Text, is_good: Bool, causes: List<(Size, Text)> = []
 // What happened when the gadget at this step fired.
 pub fn of_step(morning: Morning, built: Machine, hand: [Card], step: Size) -> Report {
   require step < morning.fired_count()
+  proved require is_timetable_of(built, morning.cues) and built.is_made_from(hand)
 
   cue = morning.cues[step]
   (card, room) = (cue.card, cue.room())
@@ -36,6 +38,8 @@ pub fn of_step(morning: Morning, built: Machine, hand: [Card], step: Size) -> Re
 
 // How the morning ended, and why each goal that he missed was missed.
 pub fn of_ending(morning: Morning, built: Machine, hand: [Card], job: Job) -> Report {
+  proved require is_timetable_of(built, morning.cues) and built.is_made_from(hand)
+
   ending = morning.ending(job)
   time = time_of_day(morning.end_minute(job))
   place = morning.last_world().place.title

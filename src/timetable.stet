@@ -1,5 +1,7 @@
 // When each gadget fires. A gadget pulls its strings whether or not it works, so this depends only
 // on the machine, and can be shown before the morning begins.
+part proofs/timetable
+
 import ./cards { Card }
 import ./machine { Machine, Shelf, Trigger, room_of, shelf_count }
 import ./world { Place }
@@ -19,15 +21,17 @@ pub fn cues_of(built: Machine) -> List<Cue> {
   claim has_no_repeats(result)
 
   // Each cue comes its card's delay after the pull on its string, and no pull goes unanswered.
-  claim every cue in result { is_due(built, result, cue) }
-  claim every shelf in 0..shelf_count {
-    if built.shelves[shelf] is some(gadget) and is_pulled(result, gadget.trigger) {
-      any cue in result { cue.card == gadget.card }
-    }
-  }
+  claim is_timetable_of(built, result)
+
+  // However the strings are tied, the timetable comes to an end.
+  claim terminates
+  claim never panics
 
   var cues = List<Cue>()
   while next_cue(built, cues) is some(next) {
+    decreases shelf_count - cues.size
+    invariant cues.size <= shelf_count
+    invariant every cue in cues { 0 <= cue.minute <= 5 * cues.size }
     invariant is_in_order(cues) and has_no_repeats(cues)
     invariant every cue in cues { is_due(built, cues, cue) }
     invariant every shelf in 0..shelf_count {
@@ -37,6 +41,7 @@ pub fn cues_of(built: Machine) -> List<Cue> {
     }
 
     cues.push(next)
+    proof pigeonhole_in_range(cues, cue => cue.shelf, 0, shelf_count)
   }
 
   cues
@@ -65,6 +70,22 @@ fn pull_minute(fired: [Cue], trigger: Trigger) -> Int? {
   match trigger {
     :clock => 0
     :gadget(card) => fired.first_where(cue => cue.card == card)?.minute
+  }
+}
+
+pub spec fn has_cue(cues: [Cue], card: Card) -> Bool {
+  any cue in cues { cue.card == card }
+}
+
+pub spec fn is_timetable_of(built: Machine, cues: [Cue]) -> Bool {
+  (every cue in cues { is_due(built, cues, cue) }) and answers_every_pull(built, cues)
+}
+
+spec fn answers_every_pull(built: Machine, cues: [Cue]) -> Bool {
+  every shelf in 0..shelf_count {
+    if built.shelves[shelf] is some(gadget) and is_pulled(cues, gadget.trigger) {
+      has_cue(cues, gadget.card)
+    }
   }
 }
 
@@ -98,6 +119,6 @@ spec fn is_pulled(cues: [Cue], trigger: Trigger?) -> Bool {
   match trigger {
     none => false
     some(:clock) => true
-    some(:gadget(puller)) => any pull in cues { pull.card == puller }
+    some(:gadget(puller)) => has_cue(cues, puller)
   }
 }
