@@ -17,6 +17,9 @@ pub table room_of(shelf: Shelf) -> Place {
   else   => :hall
 }
 
+// So to go by shelf is to go by room number, and then from the top down.
+claim every shelf: Shelf { Int(room_of(shelf)) == shelf / shelves_per_room }
+
 // What pulls a gadget's string. The clock stands in the bedroom, and pulls at minute 0.
 pub type Trigger = clock | gadget(Card)
 

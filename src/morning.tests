@@ -1,5 +1,8 @@
 import ./machines { chain, good_layout }
 import ./cards { Card }
+import ./dealer { Day, Week }
+import ./games { games }
+import ./model { Model, route }
 import ./world { Place }
 
 const job = Job { wants: [:trousers, :boots, :fed], last_minute: 20 }
@@ -50,4 +53,20 @@ test "in one minute, a gadget sees what the one above it did" {
   expect Morning.new(built, job).last_world().has(:trousers)
   built.shift(:trouser_hoist, :up)
   expect Morning.new(built, job).missing_at(0) == [:yes(:up)]
+}
+
+test "any morning goes as a plain model says" (week: Week, day: Day) {
+  set_time_limit(120s)
+  for game in games(week, day, 30) {
+    asked = game.deal.job
+    (morning, model) = (Morning.new(game.built, asked), Model.new(game.built, asked))
+    expect morning.cues.map(cue => (cue.minute, cue.room(), cue.card))
+      == model.turns.map(turn => (turn.minute, route[turn.room], turn.card))
+    expect List.filled_by(morning.fired_count(), step => morning.missing_at(step))
+      == model.firings.map(firing => firing.missing)
+    expect morning.worlds.map(now => (now.place, Set.of(Fact.all.filter(fact => now.has(fact)))))
+      == model.states.map(now => (route[now.room], now.facts))
+    expect (morning.ending(asked) is :success) == model.unmet_goals.is_empty()
+    expect morning.end_minute(asked) == model.end_minute
+  }
 }
