@@ -14,6 +14,10 @@ pub data Report { headline: Text, is_good: Bool, causes: List<(Size, Text)> = []
 pub fn of_step(morning: Morning, built: Machine, hand: [Card], step: Size) -> Report {
   require step < morning.fired_count()
   proved require is_timetable_of(built, morning.cues) and built.is_made_from(hand)
+  claim result.is_good == morning.worked(step)
+  claim result.headline.starts_with(
+    "{time_of_day(morning.cues[step].minute)} The {morning.cues[step].card.title()}"
+  )
 
   cue = morning.cues[step]
   (card, room) = (cue.card, cue.room())
@@ -39,6 +43,7 @@ pub fn of_step(morning: Morning, built: Machine, hand: [Card], step: Size) -> Re
 // How the morning ended, and why each goal that he missed was missed.
 pub fn of_ending(morning: Morning, built: Machine, hand: [Card], job: Job) -> Report {
   proved require is_timetable_of(built, morning.cues) and built.is_made_from(hand)
+  claim result.is_good == (morning.ending(job) is :success)
 
   ending = morning.ending(job)
   time = time_of_day(morning.end_minute(job))
