@@ -18,6 +18,7 @@ pub fn of_step(morning: Morning, built: Machine, hand: [Card], step: Size) -> Re
   claim result.headline.starts_with(
     "{time_of_day(morning.cues[step].minute)} The {morning.cues[step].card.title()}"
   )
+  claim every need in morning.missing_at(step) { names_missing(result, need) }
 
   cue = morning.cues[step]
   (card, room) = (cue.card, cue.room())
@@ -44,6 +45,9 @@ pub fn of_step(morning: Morning, built: Machine, hand: [Card], step: Size) -> Re
 pub fn of_ending(morning: Morning, built: Machine, hand: [Card], job: Job) -> Report {
   proved require is_timetable_of(built, morning.cues) and built.is_made_from(hand)
   claim result.is_good == (morning.ending(job) is :success)
+  claim if morning.ending(job) is not :woken {
+    every goal in morning.unmet_goals(job) { names_missing(result, goal) }
+  }
 
   ending = morning.ending(job)
   time = time_of_day(morning.end_minute(job))
@@ -61,11 +65,22 @@ pub fn of_ending(morning: Morning, built: Machine, hand: [Card], job: Job) -> Re
   Report { headline, is_good: ending is :success, causes: paragraphs(morning, findings) }
 }
 
+spec fn names_missing(told: Report, missing: Condition) -> Bool {
+  any cause in told.causes {
+    cause.0 == 0 and cause.1.starts_with("Missing: {missing.label()}.")
+  }
+}
+
 fn paragraphs(morning: Morning, findings: [Finding]) -> List<(Size, Text)> {
   findings.map(finding => (finding.depth, paragraph(morning, finding)))
 }
 
 fn paragraph(morning: Morning, finding: Finding) -> Text {
+  claim if finding.depth == 0 { result.starts_with("Missing: {finding.missing.label()}.") }
+  claim if finding.remover is some(step) {
+    result.contains(removal(morning, step, finding.missing))
+  }
+
   subject = if finding.depth == 0 {
     "Missing"
   } else {
@@ -83,6 +98,9 @@ fn paragraph(morning: Morning, finding: Finding) -> Text {
 }
 
 fn removal(morning: Morning, step: Size, removed: Condition) -> Text {
+  claim result.starts_with("The {morning.cues[step].card.title()} ")
+  claim result.ends_with(" at {time_of_day(morning.cues[step].minute)}.")
+
   cue = morning.cues[step]
   deed = if removed is :at(_) {
     "took him away"
