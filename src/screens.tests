@@ -1,0 +1,128 @@
+// Reads the screens of drawn games as a player would, and holds them against the plain model.
+import extra/term_ui as ui
+import ./app { App }
+import ./cards { Card }
+import ./dealer { Day, Week }
+import ./games { games }
+import ./machine { Gadget }
+import ./model { Model, State, clock }
+import ./morning { Morning }
+import ./report { Report }
+import ./view
+import ./world { Fact }
+
+type Screen { rows: List<Text> }
+
+const goal_row = 12
+const order_row = 13
+const report_rows = 8
+const key_row = 23
+
+// The column and row of the top shelf in each room.
+const top_shelves = [(11, 2), (46, 2), (46, 7), (11, 7)]
+
+fn press(edit session: ui.Session, edit game: App, keys: Str) -> Screen {
+  session.send_keys(keys, uses_alt: false)
+  frame = session.render((edit provider) => with ui.View = edit provider { view.show(edit game) })
+  Screen { rows: frame.text().lines().map(line => copy line) }
+}
+
+fn Screen.at(self, column: Int, row: Int, width: Int) -> Text {
+  var text = ""
+  for position, char in @rows[row].char_list() {
+    if column <= position < column + width { text.push_char(char) }
+  }
+
+  text.trim()
+}
+
+// The words in the panel below the heading, however they were wrapped.
+fn Screen.words(self, column: Int, width: Int) -> Text {
+  squeezed(
+    List.filled_by(report_rows, row => @at(column, key_row - report_rows + row, width)).join(" ")
+  )
+}
+
+fn squeezed(text: Str) -> Text { text.words().list().join(" ") }
+
+fn letter(game: App, card: Card) -> Text {
+  at = game.deal.hand.find(card) else panic("it wasn't dealt")
+  "abcdefghijklmnop"[at..at + 1]
+}
+
+fn order_line(game: App, model: Model) -> Text {
+  if model.turns.is_empty() { return "nothing is tied to the clock yet" }
+  minutes = model.turns.chunks_by(turn => turn.minute)
+  minutes.map(turns => turns.map(turn => letter(game, turn.card)).join(",")).join(" › ")
+}
+
+fn shelf_label(game: App, model: Model, gadget: Gadget, fired: Size) -> Text {
+  trigger = match gadget.trigger {
+    some(:clock) => "0"
+    some(:gadget(puller)) => letter(game, puller)
+    none => "?"
+  }
+
+  start = "{letter(game, gadget.card)} {gadget.card.title()} ←{trigger}"
+  step = model.turn_of(gadget.card) else return "{start} idle"
+  mark = if step >= fired { "" } else if model.firings[step].missing.is_empty() { "✓" } else { "✗" }
+  "{start} {model.turns[step].time()}{mark}"
+}
+
+// Checks the house and the two lines below it, once `fired` gadgets have fired.
+fn check_stage(screen: Screen, game: App, model: Model, fired: Size, minute: Int) {
+  job = game.deal.job
+  wants = game.deal.day.wants.map(want => want.if_true).join(", ")
+  expect screen.at(0, goal_row, 80) == "Out by {clock(job.last_minute)}  {wants}, dry, unbuttered"
+  expect squeezed(screen.rows[order_row]) == "Order {order_line(game, model)}"
+  expect screen.rows[1].contains("Clock {clock(minute)} ")
+
+  for shelf, slot in game.built.shelves {
+    (column, top) = top_shelves[shelf / 4]
+    label = if slot is some(gadget) { shelf_label(game, model, gadget, fired) } else { "·" }
+    expect squeezed(screen.at(column, top + shelf % 4, 26)) == label
+  }
+}
+
+// A long report runs off the panel, but what's in sight has to be its beginning.
+fn check_report(shown: Str, told: Report) {
+  causes = told.causes.map(((depth, text)) => "{if depth == 0 { "•" } else { "└" }} {text}")
+  whole = ([told.headline] + causes).join(" ")
+  expect whole.starts_with(shown) and shown.size >= min(whole.size, 150)
+}
+
+fn facts_text(now: State) -> Text {
+  var labels = Fact.all.filter(fact => now.facts.has(fact)).map(fact => fact.if_true)
+  if not now.facts.has(:up) { labels.insert(0, "in bed") }
+  labels.join(", ")
+}
+
+fn check_screens(take game: App) {
+  (built, hand, job) = (game.built, game.deal.hand, game.deal.job)
+  (morning, model) = (Morning.new(built, job), Model.new(built, job))
+  var session = ui.Session.new((80, 24))
+  check_stage(press(edit session, edit game, ""), game, model, 0, 0)
+  check_stage(press(edit session, edit game, " "), game, model, 0, 0)
+
+  for step in 0..model.firings.size {
+    screen = press(edit session, edit game, " ")
+    check_stage(screen, game, model, step + 1, model.turns[step].minute)
+    check_report(screen.words(0, 53), report.of_step(morning, built, hand, step))
+    expect screen.words(54, 26) == facts_text(model.states[step + 1])
+  }
+
+  ending = press(edit session, edit game, " ")
+  check_stage(ending, game, model, model.firings.size, model.end_minute)
+  check_report(ending.words(0, 79), report.of_ending(morning, built, hand, job))
+
+  // Only a win leads on to the next day.
+  (day, has_won) = (game.deal.day, model.unmet_goals.is_empty())
+  expect ending.rows[key_row].contains("next day") == has_won
+  _ = press(edit session, edit game, "\r")
+  expect (game.deal.day != day) == has_won
+}
+
+test "each page shows the true order, times, ticks and report" (week: Week, day: Day) {
+  set_time_limit(120s)
+  for game in games(week, day, 8) { check_screens(game) }
+}
