@@ -8,16 +8,5 @@ pub proof fn clock_sets_off(built: Machine, cues: [Cue], card: Card) {
 
   prove every strings in 0..shelf_count {
     if built.upstream(card, strings) is some(link) and has_cue(cues, link) { has_cue(cues, card) }
-  } by {
-    pull_travels(built, cues, card, strings)
   }
-}
-
-proof fn pull_travels(built: Machine, cues: [Cue], card: Card, strings: Int) {
-  require answers_every_pull(built, cues)
-  claim if built.upstream(card, strings) is some(link) and has_cue(cues, link) {
-    has_cue(cues, card)
-  }
-
-  if strings > 0 { pull_travels(built, cues, card, strings - 1) }
 }
