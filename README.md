@@ -49,22 +49,53 @@ that you don't need.
 | u, ?, q | Undo, read the rules, quit |
 
 ## What's proved
-- A gadget whose needs are all met when it fires makes all of its card's changes. With a need unmet,
-  nothing changes but the mishap on its card.
+Gadgets and mornings:
+- A gadget whose needs are all met when it fires makes all of its card's changes, and no others.
+  With a need unmet, nothing changes but the mishap on its card, and that only if he's in its room.
+- He never skips a room or goes back to one.
 - No gadget fires twice. Each fires its delay after its trigger, and none that's set off is skipped
   while he's asleep in the house with time left. They go by minute, room and shelf.
+- However the strings are tied, working out the morning comes to an end without a crash.
 - No gadget puts trousers or socks on over boots, puts a shirt on over a coat or hat, or washes him
   in his trousers or shirt.
 - A morning is judged a success just when he ends it in the street, asleep, dry and unbuttered, with
   all that the day asks for.
-- Asked about some conditions, the trace of causes has each one that was missing. Each condition
-  that it names was missing, and the gadget that it blames is the last that removed it. It blames
-  none only if the condition never held.
-- A card is on at most one shelf, in a room that it names.
 
-That a hand can be won is checked on every deal, by running the dealer's own machine.
+Machines:
+- After any move, hint or undo, the machine has only cards from the hand. Each is on one shelf, in a
+  room that it names. Each string comes from the clock or another laid gadget, through at most one
+  wall or floor.
+- Any such machine, and so the dealer's, can be built from an empty house by laying, shifting and
+  tying its cards. That the keys make those moves is only tested.
+- The morning that's being watched is that of the machine in the house, on the day's job.
 
-These are only tested: that the dealer finds a hand at all, and that a player could build its
-machine; that a working gadget changes nothing besides what its card says; how far a string reaches;
-following a trace from one misfire to the next, and what it says of gadgets that were late, loose or
-unplayed; the wording of cards and reports; hints, undo, the screens and the keys.
+Reports:
+- A step's headline begins with that gadget's minute and name.
+- A misfire's report names every need that was unmet. Unless a gadget woke him, the last report
+  names every goal that was missed.
+- Each condition that a trace names was missing. The gadget that it blames is the last that removed
+  it, and the words give that gadget's name and minute. It blames none only if the condition never
+  held. Each misfire that it names is followed up, with all of that gadget's unmet needs.
+- When a trace finds that a gadget misfired, is late, hangs on a loose string or a loop, or is still
+  in the hand, that's so, and the missing condition is among that gadget's changes. When it finds no
+  mover in a room, there's none. When it finds no remover and no supplier, no card in the hand has
+  the condition among its changes. Putting these findings into words is only tested.
+
+The proofs take the cards' faces as given. They stop at the text of a report, and don't cover how a
+minute or a condition is spelled, or what's drawn on the screen.
+
+## What's checked as it runs
+That a hand can be won is checked on every deal, by running the dealer's own machine. If that
+failed, the game would panic rather than deal the hand.
+
+## What's only tested
+A plain model of the morning (src/model.tests) is compared with the game on dealt hands, with
+machines that are some random moves away from the dealer's. That covers:
+- each sentence of each report, and which paragraph it stands under
+- on each page, the Order line, the clock, the day's goals, each shelf's trigger, time and tick, the
+  Now panel, and as much of the report as shows without scrolling
+- that only a win leads on to the next day
+
+Other tests cover that the dealer finds a hand at all, that its machine can be typed in and wins,
+that a card's words match its needs and changes, hints, undo, the drawing of the sleeper, the other
+screens and the keys.
