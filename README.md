@@ -73,16 +73,17 @@ Reports:
 - A step's headline begins with that gadget's minute and name.
 - A misfire's report names every need that was unmet. Unless a gadget woke him, the last report
   names every goal that was missed.
-- Each condition that a trace names was missing. The gadget that it blames is the last that removed
-  it, and the words give that gadget's name and minute. It blames none only if the condition never
-  held. Each misfire that it names is followed up, with all of that gadget's unmet needs.
+- Each condition that the trace of causes names was missing. The gadget that it blames is the last
+  that removed it, and the paragraph on it gives that gadget's name and minute. It blames none only
+  if the condition never held. Each misfire that it names is followed up, with all of that gadget's
+  unmet needs. That the report has just the trace's paragraphs is only tested.
 - When a trace finds that a gadget misfired, is late, hangs on a loose string or a loop, or is still
   in the hand, that's so, and the missing condition is among that gadget's changes. When it finds no
   mover in a room, there's none. When it finds no remover and no supplier, no card in the hand has
   the condition among its changes. Putting these findings into words is only tested.
 
-The proofs take the cards' faces as given. They stop at the text of a report, and don't cover how a
-minute or a condition is spelled, or what's drawn on the screen.
+The proofs take the cards' faces as given. They don't cover how a minute or a condition is spelled,
+or what's drawn on the screen, or rule out a panic in the dealer, a report or a screen.
 
 ## What's checked as it runs
 That a hand can be won is checked on every deal, by running the dealer's own machine. If that
