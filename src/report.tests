@@ -1,5 +1,5 @@
 import ./app { App }
-import ./dealer { Day, Week }
+import ./dealer { Day, Deal, Week }
 import ./games { games }
 import ./machines { chain, few_cards, good_layout }
 import ./model { Model, clock, route }
@@ -78,6 +78,18 @@ test "a gadget that never fires is traced along its strings" {
     == "Missing: up. The Tipping Bed waits on the Boot Jack, which nothing sets off."
   built.tie(:tipping_bed, :clock)
   expect step_lines(built, 0)[1] == "Missing: up. The Tipping Bed comes later in the same minute."
+}
+
+test "a condition that only a misfire could supply isn't called out of reach" {
+  deal = Deal.new(4, :thursday)
+  built = chain([(:tipping_bed, :bedroom), (:soap_slide, :bedroom), (:steam_piston, :bedroom)])
+  morning = Morning.new(built, deal.job)
+  expect of_step(morning, built, deal.hand, 2).headline
+    == "7:04 The Steam Piston misfires, and soaks him!"
+  expect lines(of_step(morning, built, deal.hand, 1)) == [
+    "7:03 The Soap Slide misfires.",
+    "Missing: wet. Only a misfire could supply that, such as the Steam Piston's.",
+  ]
 }
 
 test "every report says only what's true, and leaves nothing out" (week: Week, day: Day) {
