@@ -64,7 +64,16 @@ spec fn has_no_mover(built: Machine, room: Place) -> Bool {
 }
 
 spec fn has_no_supplier(hand: [Card], missing: Condition) -> Bool {
-  missing is not :at(_) and every card in hand { not card.face().changes.has(missing) }
+  missing is not :at(_) and every card in hand { never_brings_about(card, missing) }
+}
+
+// Wherever and whenever the gadget fires, and whether or not it works.
+spec fn never_brings_about(card: Card, missing: Condition) -> Bool {
+  every room: Place {
+    every before: World {
+      before.meets(missing) or not card.fire(room, before).meets(missing)
+    }
+  }
 }
 
 spec fn is_relevant(morning: Morning, step: Size, wanted: [Condition], asked: Question) -> Bool {
