@@ -9,9 +9,6 @@ SPEC.md is a short brief. These are the readings that the program takes.
   wakes by himself after a stated minute, so on most days some gadgets have to run side by side.
 - **What is a sensible order?** Here it's washing before trousers and shirt, trousers and socks
   before boots, and shirt before coat and hat.
-- **Does a mishap count as supplying a condition?** Here only a card's changes do. So a report can
-  say "No card in this hand supplies that" of being wet or buttered, though a misfire could bring
-  that about, and a gadget that needs it would then work.
 
 ## Rules that must always hold
 1. Every hand that I'm dealt can get him out of the door in time.
@@ -34,6 +31,8 @@ SPEC.md is a short brief. These are the readings that the program takes.
 - The morning stops as soon as he wakes or leaves, even partway through a minute.
 - If several gadgets could have supplied a missing condition, a report tells of one: the first in
   the firing order since it was removed, or else an idle one, or else one that's still in the hand.
+- A mishap meets a need as well as a change does. A report offers one as a supplier only if the
+  condition has never held, and no card in the hand has it among its changes.
 - A gadget that "comes too late" is given the minute on its shelf, even if the morning ends sooner.
 - Misfires and unplayed cards don't spoil a win, so a spare gadget can serve as a timer.
 - The time allowed is that of the dealer's machine plus 18, 10, 7, 4 or 2 minutes, from Monday to

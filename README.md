@@ -79,8 +79,9 @@ Reports:
   unmet needs. That the report has just the trace's paragraphs is only tested.
 - When a trace finds that a gadget misfired, is late, hangs on a loose string or a loop, or is still
   in the hand, that's so, and the missing condition is among that gadget's changes. When it finds no
-  mover in a room, there's none. When it finds no remover and no supplier, no card in the hand has
-  the condition among its changes. Putting these findings into words is only tested.
+  mover in a room, there's none. When it finds that only a misfire could supply the condition,
+  that's so. When it finds no remover and no supplier, no card in the hand can bring the condition
+  about, even by misfiring. Putting these findings into words is only tested.
 
 The proofs take the cards' faces as given. They don't cover how a minute or a condition is spelled,
 or what's drawn on the screen, or rule out a panic in the dealer, a report or a screen.

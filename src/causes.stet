@@ -19,6 +19,7 @@ pub type Lead =
   | loose_string(Card, loose_end: Card)
   | looped_strings(Card)
   | still_in_hand(Card)
+  | only_by_misfire(Card)
   | no_mover(Place)
 
 // Explains each of the conditions that didn't hold just before `step`, and each misfire behind it.
@@ -170,6 +171,11 @@ fn find_lead(
     if built.shelf_of(card) is none and card.face().changes.has(question.missing) {
       return :still_in_hand(card)
     }
+  }
+
+  // With a remover, a supplier may have fired before `since`. Without one, that leaves a mishap.
+  if since == 0 and question.missing is :yes(fact) {
+    return :only_by_misfire(try hand.first_where(card => card.face().mishap?.fact == fact))
   }
 
   none

@@ -127,6 +127,7 @@ fn lead_text(morning: Morning, step: Size, lead: Lead) -> Text {
       "The {card.title()} waits on the {end.title()}, which nothing sets off."
     :looped_strings(card) => "The {card.title()} waits on strings that go round in a loop."
     :still_in_hand(card) => "The {card.title()} is still in your hand."
+    :only_by_misfire(card) => "Only a misfire could supply that, such as the {card.title()}'s."
     :no_mover(room) => "No gadget in the {room.title} moves him on."
   }
 }

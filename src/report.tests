@@ -126,6 +126,7 @@ test "the drawn games bring out each thing that a report can say" {
     "in a loop",
     "still in your hand",
     "moves him on",
+    "Only a misfire",
     "No card in this hand",
   ]
   expect phrases.filter(phrase => not said.contains(phrase)) == []
@@ -247,7 +248,13 @@ fn true_endings(game: App, model: Model, step: Size, need: Condition) -> List<Te
     return [" No gadget in the {Place.all[Int(place) - 1].title} moves him on."]
   }
 
-  [if since > 0 { removal } else { " No card in this hand supplies that." }]
+  if since > 0 { return [removal] }
+
+  by_mishap =
+    game.deal.hand.filter(card => { card.face().mishap is some(harm) and need == :yes(harm.fact) })
+
+  if by_mishap.is_empty() { return [" No card in this hand supplies that."] }
+  by_mishap.map(card => " Only a misfire could supply that, such as the {card.title()}'s.")
 }
 
 // Why a card didn't supply the need between the turns `since` and `step`, if it might have.

@@ -43,6 +43,10 @@ spec fn is_true_lead(
       is_idle_supplier(morning, built, card, missing) and built.waits_on_loop(card)
     :still_in_hand(card) =>
       hand.has(card) and built.shelf_of(card) is none and card.face().changes.has(missing)
+    :only_by_misfire(card) => hand.has(card)
+      and missing is :yes(fact)
+      and card.face().mishap?.fact == fact
+      and every other in hand { not other.face().changes.has(missing) }
     :no_mover(room) =>
       room != :street and missing == :at(room.onward()) and has_no_mover(built, room)
   }
