@@ -62,6 +62,11 @@ test "a refused move says why, until the next key" {
   expect screen_after("a10b10c10d10f1").contains("That room's shelves are full.")
 }
 
+test "a string that won't reach leaves the way out in sight" {
+  bottom_line = screen_after("h30").lines()[23]
+  expect bottom_line.contains("too far") and bottom_line.ends_with("or Esc.")
+}
+
 test "the order of gadgets in one minute is shown, and can be changed" {
   expect screen_after("a10f10b1a").contains("Order        a,f › b")
   expect screen_after("a10f10-b1a").contains("Order        f,a › b")
