@@ -126,3 +126,17 @@ test "each page shows the true order, times, ticks and report" (week: Week, day:
   set_time_limit(120s)
   for game in games(week, day, 8) { check_screens(game) }
 }
+
+// The screens put an ellipsis where text has no room.
+test "whatever key is pressed, nothing is cut off" (week: Week, day: Day, pick: u8) {
+  set_time_limit(120s)
+  game = games(week, day, 6)[6]
+  card = letter(game, game.deal.hand[pick % game.deal.hand.size])
+  for opening in [card, "{card}t"] {
+    for key in "01234abcdefghijklmnoptuwx?\t ".chars {
+      var played = copy game, session = ui.Session.new((80, 24))
+      screen = press(edit session, edit played, "{opening}{key}")
+      expect screen.rows.filter(row => row.contains("…")) == []
+    }
+  }
+}
