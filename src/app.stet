@@ -179,6 +179,6 @@ fn App.refuse(edit self, refusal: Refusal) {
     :room_is_full => "That room's shelves are full."
     :not_laid(other) => "Lay the {other.title()} in a room first."
     :own_trigger => "A gadget can't set itself off."
-    :out_of_reach => "That's too far. A string goes through only one wall or floor."
+    :out_of_reach => "That's too far. A string crosses only one wall or floor."
   }
 }
