@@ -161,6 +161,12 @@ test "the rules fit on the screen, and Enter closes them" {
   expect screen_after("a10?\r") == screen_after("a10")
 }
 
+test "the keys that the rules suggest do what they say, from that page" {
+  advice = screen_after("?").cut_text("To begin, try ").1 else panic("there's no advice")
+  keys = advice.cut('.').0.replace(", ", "").replace("Enter", "\r")
+  expect screen_after("?{keys}").contains("a Tipping Bed     ←0 7:02")
+}
+
 test "Tab spreads the cards out, and puts them away" {
   expect screen_after("\t").contains("h Toaster          4 3     nothing                   toast")
   expect screen_after("\t\t") == screen_after("")
