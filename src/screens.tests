@@ -1,5 +1,6 @@
 // Reads the screens of drawn games as a player would, and holds them against the plain model.
 import extra/term_ui as ui
+import extra/tui { Key }
 import ./app { App }
 import ./cards { Card }
 import ./dealer { Day, Week }
@@ -137,6 +138,44 @@ test "whatever key is pressed, nothing is cut off" (week: Week, day: Day, pick: 
       var played = copy game, session = ui.Session.new((80, 24))
       screen = press(edit session, edit played, "{opening}{key}")
       expect screen.rows.filter(row => row.contains("…")) == []
+    }
+  }
+}
+
+// The keys that a word on the screen stands for. A range such as "1-4" is tried at its ends.
+fn keys_named(word: Str) -> List<Key> {
+  match word {
+    "Enter" => [:enter]
+    "Esc" => [:escape]
+    "Tab" => [:tab]
+    "Space" => [:char(' ')]
+    "←" => [:left]
+    "↑↓" => [:up, :down]
+    else => match word.char_list() {
+      [only] => [:char(only)]
+      [first, '-', last] => [:char(first), :char(last)]
+      else => []
+    }
+  }
+}
+
+// Those on the bottom line, and the first of any that it says to try.
+fn Screen.offered_keys(self) -> List<Key> {
+  advice = @rows.filter_map(row => row.cut_text(" try ").1.map(keys => copy keys.cut(',').0))
+  (@rows[key_row].words().map(word => copy word) + advice).flat_map(word => keys_named(word))
+}
+
+test "each screen takes the keys that it offers" (week: Week, day: Day) {
+  set_time_limit(120s)
+  for game in games(week, day, 3) {
+    for opening in ["", "a1t", "?", "\t", " ", " \r"] {
+      var played = copy game, session = ui.Session.new((80, 24))
+      _ = press(edit session, edit played, opening)
+      played.clear_notice()
+      offered = press(edit session, edit played, "").offered_keys()
+      taken = session.active_events()
+      expect not offered.is_empty()
+      expect offered.filter(key => not taken.has(:key(key, :plain))) == []
     }
   }
 }
