@@ -35,7 +35,7 @@ pub fn show_rules(edit state: App) {
     })
 
     ui.text(
-      "To begin, try a, 1, 0. That lays card a in the Bedroom, tied to the clock.",
+      "To begin, try Enter, a, 1, 0. That ties card a to the clock, in the Bedroom.",
       style: styles.good,
     )
   })
