@@ -71,8 +71,8 @@ Machines:
 
 Reports:
 - A step's headline begins with that gadget's minute and name.
-- A misfire's report names every need that was unmet. Unless a gadget woke him, the last report
-  names every goal that was missed.
+- A misfire's report names every need that was unmet. The last report names every goal that was
+  missed, or if a gadget woke him, that he wasn't asleep.
 - Each condition that the trace of causes names was missing. The gadget that it blames is the last
   that removed it, and the paragraph on it gives that gadget's name and minute. It blames none only
   if the condition never held. Each misfire that it names is followed up, with all of that gadget's

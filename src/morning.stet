@@ -6,7 +6,19 @@ import ./world { Condition, Fact, World, dawn }
 // What a day asks for. He wakes by himself once `last_minute` is over.
 pub data Job { wants: List<Fact>, last_minute: Int }
 
-pub fn Job.goals(self) -> List<Condition> { [Condition.at(:street), :no(:awake)] + @looks() }
+pub fn Job.goals(self) -> List<Condition> {
+  claim every goal: Condition { result.has(goal) == @asks_for(goal) }
+
+  [Condition.at(:street), :no(:awake)] + @looks()
+}
+
+pub spec fn Job.asks_for(self, goal: Condition) -> Bool {
+  match goal {
+    :at(place) => place == :street
+    :yes(fact) => @wants.has(fact)
+    :no(fact) => fact is :awake | :wet | :buttered
+  }
+}
 
 // The state that he has to be in when he leaves.
 pub fn Job.looks(self) -> List<Condition> {

@@ -45,8 +45,11 @@ pub fn of_step(morning: Morning, built: Machine, hand: [Card], step: Size) -> Re
 pub fn of_ending(morning: Morning, built: Machine, hand: [Card], job: Job) -> Report {
   proved require is_timetable_of(built, morning.cues) and built.is_made_from(hand)
   claim result.is_good == (morning.ending(job) is :success)
+  claim if morning.ending(job) is :woken { names_missing(result, :no(:awake)) }
   claim if morning.ending(job) is not :woken {
-    every goal in morning.unmet_goals(job) { names_missing(result, goal) }
+    every goal: Condition {
+      if job.asks_for(goal) and not morning.last_world().meets(goal) { names_missing(result, goal) }
+    }
   }
 
   ending = morning.ending(job)
