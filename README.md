@@ -95,8 +95,11 @@ A plain model of the morning (src/model.tests) is compared with the game on deal
 machines that are some random moves away from the dealer's. That covers:
 - each sentence of each report, and which paragraph it stands under
 - on each page, the Order line, the clock, the day's goals, each shelf's trigger, time and tick, the
-  Now panel, and as much of the report as shows without scrolling
+  Now panel, and the whole report, as it's scrolled through
 - that only a win leads on to the next day
+
+On drawn games, tests also check that no key in the workshop leaves any text cut off, and that each
+screen takes the keys that it offers.
 
 Other tests cover that the dealer finds a hand at all, that its machine can be typed in and wins,
 that a card's words match its needs and changes, hints, undo, the drawing of the sleeper, the other

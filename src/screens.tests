@@ -18,6 +18,7 @@ const goal_row = 12
 const order_row = 13
 const report_rows = 8
 const key_row = 23
+const down = "\x1b[B"
 
 // The column and row of the top shelf in each room.
 const top_shelves = [(11, 2), (46, 2), (46, 7), (11, 7)]
@@ -85,11 +86,21 @@ fn check_stage(screen: Screen, game: App, model: Model, fired: Size, minute: Int
   }
 }
 
-// A long report runs off the panel, but what's in sight has to be its beginning.
-fn check_report(shown: Str, told: Report) {
+// Scrolls down the report that's on the screen, and returns all of its words.
+fn read_report(edit session: ui.Session, edit game: App, width: Int) -> Text {
+  var screen = press(edit session, edit game, "")
+  var words = screen.words(0, width)
+  loop {
+    scrolled = press(edit session, edit game, down)
+    if scrolled == screen { return words }
+    words.add(" {scrolled.at(0, key_row - 1, width)}")
+    screen = scrolled
+  }
+}
+
+fn words_of(told: Report) -> Text {
   causes = told.causes.map(((depth, text)) => "{if depth == 0 { "•" } else { "└" }} {text}")
-  whole = ([told.headline] + causes).join(" ")
-  expect whole.starts_with(shown) and shown.size >= min(whole.size, 150)
+  ([told.headline] + causes).join(" ")
 }
 
 fn facts_text(now: State) -> Text {
@@ -108,13 +119,15 @@ fn check_screens(take game: App) {
   for step in 0..model.firings.size {
     screen = press(edit session, edit game, " ")
     check_stage(screen, game, model, step + 1, model.turns[step].minute)
-    check_report(screen.words(0, 53), report.of_step(morning, built, hand, step))
+    expect read_report(edit session, edit game, 53)
+      == words_of(report.of_step(morning, built, hand, step))
     expect screen.words(54, 26) == facts_text(model.states[step + 1])
   }
 
   ending = press(edit session, edit game, " ")
   check_stage(ending, game, model, model.firings.size, model.end_minute)
-  check_report(ending.words(0, 79), report.of_ending(morning, built, hand, job))
+  expect read_report(edit session, edit game, 79)
+    == words_of(report.of_ending(morning, built, hand, job))
 
   // Only a win leads on to the next day.
   (day, has_won) = (game.deal.day, model.unmet_goals.is_empty())
