@@ -8,7 +8,16 @@ SPEC.md is a short brief. These are the readings that the program takes.
 - **What stops one long chain from solving every hand?** The brief gives no limit. Here the sleeper
   wakes by himself after a stated minute, so on most days some gadgets have to run side by side.
 - **What is a sensible order?** Here it's washing before trousers and shirt, trousers and socks
-  before boots, and shirt before coat and hat.
+  before boots, and shirt before coat and hat. So he can be washed in his socks or his coat and
+  still win, and the dealer's own machine washes him in his socks on about a quarter of Tuesdays and
+  an eighth of Fridays. Ruling that out would change the hands of many weeks.
+- **Should a hint leave a winning machine alone?** Here a hint always leads toward the dealer's
+  machine, so it can take apart one of the player's that would win, until it's undone. It could say
+  instead that the machine already works.
+- **Should q ask first?** Here it quits at once, nothing is saved, and the week's number goes with
+  the screen. It could ask, or print the command that deals that hand again.
+- **Should Mondays vary more?** Here Monday has only the plainest gadgets, which make four different
+  hands, so a redeal brings the same cards one time in four.
 
 ## Rules that must always hold
 1. Every hand that I'm dealt can get him out of the door in time.
@@ -37,6 +46,5 @@ SPEC.md is a short brief. These are the readings that the program takes.
 - Misfires and unplayed cards don't spoil a win, so a spare gadget can serve as a timer.
 - The time allowed is that of the dealer's machine plus 18, 10, 7, 4 or 2 minutes, from Monday to
   Friday. A quicker machine may exist.
-- A hint may move or take back the player's own cards, even from a machine that would win.
 - Undo also brings back the hand and the machine from before a new deal or a new day.
-- Nothing is saved. To come back to a hand, give its week and day.
+- To come back to a hand, give its week and day.

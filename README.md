@@ -32,8 +32,8 @@ is the clock or another gadget. A string goes through one wall or floor. If a ne
 gadget misfires, and still sets off whatever is tied to it. Gadgets in the same minute fire by room
 number, and then from the top shelf down, as the Order line shows.
 
-Monday leaves time for one long chain. Later days ask for more, allow less time, and may deal cards
-that you don't need.
+Monday leaves time for one long chain. Later days ask for more, leave less time to spare, and may
+deal cards that you don't need.
 
 | Key | In the workshop |
 |-|-|

@@ -478,7 +478,7 @@ pub proof fn no_card_supplies_its_own_need(card: Card, room: Place) {
   claim every need in card.needs(room) { not card.changes(room).has(need) }
 }
 
-// Nothing goes on over what belongs outside it, and he isn't washed in his clothes.
+// Nothing goes on over what belongs outside it, and he isn't washed in his trousers or shirt.
 pub spec fn is_sensible(before: World, after: World) -> Bool {
   comes_first(:trousers, :boots, before, after)
     and comes_first(:socks, :boots, before, after)
