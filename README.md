@@ -98,7 +98,7 @@ machines that are some random moves away from the dealer's. That covers:
   Now panel, and the whole report, as it's scrolled through
 - that only a win leads on to the next day
 
-On drawn games, tests also check that no key in the workshop leaves any text cut off, and that each
+On drawn games, tests also check that laying, tying and hints leave no text cut off, and that each
 screen takes the keys that it offers.
 
 Other tests cover that the dealer finds a hand at all, that its machine can be typed in and wins,
