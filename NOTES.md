@@ -1,23 +1,7 @@
 # Notes
 
 ## Open questions
-SPEC.md is a short brief. These are the readings that the program takes.
-
-- **Does a gadget that fails still trigger the next?** Here it does, so one mistake can lead to
-  others, and the report has a chain of causes to follow.
-- **What stops one long chain from solving every hand?** The brief gives no limit. Here the sleeper
-  wakes by himself after a stated minute, so on most days some gadgets have to run side by side.
-- **What is a sensible order?** Here it's washing before trousers and shirt, trousers and socks
-  before boots, and shirt before coat and hat. So he can be washed in his socks or his coat and
-  still win, and the dealer's own machine washes him in his socks on about a quarter of Tuesdays and
-  an eighth of Fridays. Ruling that out would change the hands of many weeks.
-- **Should a hint leave a winning machine alone?** Here a hint always leads toward the dealer's
-  machine, so it can take apart one of the player's that would win, until it's undone. It could say
-  instead that the machine already works.
-- **Should q ask first?** Here it quits at once, nothing is saved, and the week's number goes with
-  the screen. It could ask, or print the command that deals that hand again.
-- **Should Mondays vary more?** Here Monday has only the plainest gadgets, which make four different
-  hands, so a redeal brings the same cards one time in four.
+None.
 
 ## Rules that must always hold
 1. Every hand that I'm dealt can get him out of the door in time.
@@ -26,7 +10,11 @@ SPEC.md is a short brief. These are the readings that the program takes.
 4. Gadgets fire in the order that I'm shown: by minute, then by room, then from the top shelf down.
 5. A report names what was really missing, and the gadget that really removed it.
 6. I win only if he's out of the door, asleep, with all that the day asks for.
-7. He's never dressed in a silly order, such as trousers over boots.
+7. He's never dressed in a silly order. Trousers and socks go on before boots, and his shirt before
+   his coat and hat.
+8. He's never washed while he's wearing any garment: socks, trousers, shirt, boots, coat or hat.
+   Earmuffs aren't clothes.
+9. A hint never changes a machine that would win.
 
 ## Other rules
 - The clock stands in the Bedroom and pulls its strings at 7:00.
@@ -35,8 +23,11 @@ SPEC.md is a short brief. These are the readings that the program takes.
 - A gadget has one trigger, and can set off any number. One with no trigger, or on a loop of
   strings, is shown as idle and never fires.
 - Moving a card or taking it back cuts the strings that no longer reach.
+- A gadget that misfires still pulls its strings.
 - A misfire's mishap reaches him only if he's in that gadget's room.
-- A gadget that's due in the stated last minute still fires. He wakes in the next.
+- Only what he has on at that moment stops a wash, so a hat that has been blown off again doesn't.
+- Each day has a time limit. A gadget that's due in the stated last minute still fires, and he wakes
+  by himself in the next.
 - The morning stops as soon as he wakes or leaves, even partway through a minute.
 - If several gadgets could have supplied a missing condition, a report tells of one: the first in
   the firing order since it was removed, or else an idle one, or else one that's still in the hand.
@@ -46,5 +37,11 @@ SPEC.md is a short brief. These are the readings that the program takes.
 - Misfires and unplayed cards don't spoil a win, so a spare gadget can serve as a timer.
 - The time allowed is that of the dealer's machine plus 18, 10, 7, 4 or 2 minutes, from Monday to
   Friday. A quicker machine may exist.
+- Monday is for learning, so it has only the plainest gadgets, which make four different hands.
+- If the machine would win as it stands, even with misfires, idle gadgets or spare cards, a hint only
+  says that he smiles. It keeps the picked card, and adds no step to undo. Any other machine, even
+  one that's a minute late, is led toward the dealer's.
 - Undo also brings back the hand and the machine from before a new deal or a new day.
-- To come back to a hand, give its week and day.
+- q quits at once, without asking. After q or Ctrl-C, once the terminal is put back, one line on
+  standard output gives the week and day of the hand that was in play. There's no such line if the
+  game never opened, or if a signal stopped it.
