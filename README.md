@@ -32,6 +32,8 @@ is the clock or another gadget. A string goes through one wall or floor. If a ne
 gadget misfires, and still sets off whatever is tied to it. Gadgets in the same minute fire by room
 number, and then from the top shelf down, as the Order line shows.
 
+He can be washed only while he has no garment on. Earmuffs don't count.
+
 Monday leaves time for one long chain. Later days ask for more, leave less time to spare, and may
 deal cards that you don't need.
 
@@ -57,7 +59,7 @@ Gadgets and mornings:
   while he's asleep in the house with time left. They go by minute, room and shelf.
 - However the strings are tied, working out the morning comes to an end without a crash.
 - No gadget puts trousers or socks on over boots, puts a shirt on over a coat or hat, or washes him
-  in his trousers or shirt.
+  in his socks, trousers, shirt, boots, coat or hat.
 - A morning is judged a success just when he ends it in the street, asleep, dry and unbuttered, with
   all that the day asks for.
 

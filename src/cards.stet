@@ -218,7 +218,15 @@ pub table Card.face(self) -> Face {
     delay: 2,
     role: :handles_him,
     rooms: by_a_tap,
-    needs: [:yes(:hot_water), :no(:trousers), :no(:shirt)],
+    needs: [
+      :yes(:hot_water),
+      :no(:socks),
+      :no(:trousers),
+      :no(:shirt),
+      :no(:boots),
+      :no(:coat),
+      :no(:hat),
+    ],
     changes: [:yes(:washed), :yes(:wet), :no(:buttered), :no(:hot_water)],
     mishap: :soaks,
   }
@@ -242,7 +250,15 @@ pub table Card.face(self) -> Face {
     deed: "licks him spotless",
     delay: 3,
     role: :handles_him,
-    needs: [:yes(:buttered), :no(:trousers), :no(:shirt)],
+    needs: [
+      :yes(:buttered),
+      :no(:socks),
+      :no(:trousers),
+      :no(:shirt),
+      :no(:boots),
+      :no(:coat),
+      :no(:hat),
+    ],
     changes: [:yes(:washed), :no(:buttered)],
   }
   :trouser_hoist   => Face {
@@ -478,15 +494,23 @@ pub proof fn no_card_supplies_its_own_need(card: Card, room: Place) {
   claim every need in card.needs(room) { not card.changes(room).has(need) }
 }
 
-// Nothing goes on over what belongs outside it, and he isn't washed in his trousers or shirt.
+// `is_sensible` sees only his first wash. This covers a second one too.
+pub proof fn no_card_washes_him_in_clothes(card: Card, room: Place, world: World) {
+  require card.changes(room).has(:yes(:washed)) and card.can_work(room, world)
+  claim every garment in garments { not world.has(garment) }
+}
+
+// Nothing goes on over what belongs outside it, and he isn't washed in any garment.
 pub spec fn is_sensible(before: World, after: World) -> Bool {
   comes_first(:trousers, :boots, before, after)
     and comes_first(:socks, :boots, before, after)
     and comes_first(:shirt, :coat, before, after)
     and comes_first(:shirt, :hat, before, after)
-    and comes_first(:washed, :trousers, before, after)
-    and comes_first(:washed, :shirt, before, after)
+    and every garment in garments { comes_first(:washed, garment, before, after) }
 }
+
+// Earmuffs aren't clothes.
+const garments: [Fact] = [:socks, :trousers, :shirt, :boots, :coat, :hat]
 
 spec fn comes_first(inner: Fact, outer: Fact, before: World, after: World) -> Bool {
   if after.has(inner) and not before.has(inner) { not before.has(outer) }

@@ -33,6 +33,17 @@ test "trousers don't go on over boots" {
   expect Card.trouser_hoist.fire(:hall, booted) == booted
 }
 
+test "any one garment stops a wash, even a second one, and earmuffs don't" {
+  (card, supply) = each((Card.sponge_wheel, Fact.hot_water), (Card.hungry_cat, Fact.buttered))
+  ready = [supply] + each(List<Fact>(), [Fact.earmuffs], [Fact.washed])
+  after = card.fire(:bathroom, world_with(:bathroom, ready))
+  expect after.has(:washed) and not after.has(supply)
+
+  clothed = ready + [each(Fact.socks, :trousers, :shirt, :boots, :coat, :hat)]
+  misfired = if card is :sponge_wheel { clothed + [Fact.wet] } else { copy clothed }
+  expect card.fire(:bathroom, world_with(:bathroom, clothed)) == world_with(:bathroom, misfired)
+}
+
 test "a gadget that works changes only what its card says" (start: Place, extra: List<Fact>) {
   for card in Card.all {
     face = card.face()

@@ -1,3 +1,5 @@
+import codec
+import sha256
 import ./machine { Gadget, room_of }
 import ./machines { chain, good_layout }
 
@@ -14,6 +16,30 @@ test "a hand of any week wins, and has no card twice" (week: Week, day: Day) {
 test "a week always brings the same hand, and another week a different one" {
   expect Deal.new(1, :friday) == Deal.new(1, :friday)
   expect Deal.new(1, :friday).hand != Deal.new(2, :friday).hand
+}
+
+test "the dealer's machine washes him before any garment goes on" (week: Week) {
+  set_time_limit(120s)
+  deal = Deal.new(week, each(Day.tuesday, Day.friday))
+  worlds = Morning.new(deal.solution, deal.job).worlds
+  washed = worlds.find_where(now => now.has(:washed)) else panic("he's never washed")
+  garment = each(Fact.socks, :trousers, :shirt, :boots, :coat, :hat)
+  expect not worlds[..washed + 1].any(now => now.has(garment))
+}
+
+// The digest is from the game as it was while he could still be washed in his socks.
+test "the days without a wash keep their hands and time limits" {
+  set_time_limit(120s)
+  var dealt = ""
+  for week in 0..30 {
+    for day in [Day.monday, :wednesday, :thursday] {
+      deal = Deal.new(u32(week), day)
+      dealt.add("{day.name} {week} {deal.job.last_minute} {deal.hand}\n")
+    }
+  }
+
+  expect codec.hex(sha256.sha256(dealt))
+    == "d5e82fe0be77152be1383616f86dc07c895ebdca9202b4b1405fe0ec234cbb9e"
 }
 
 test "on Monday there's time for a single chain, and no card is spare" (week: Week) {
