@@ -46,7 +46,7 @@ deal cards that you don't need.
 | x | Take it back |
 | Space | Run the morning. Then Space steps, ← steps back, Enter skips to the end and Esc returns |
 | Tab | See all your cards at once |
-| w | Hear him whisper a hint, which puts one card where the dealer had it |
+| w | Hear him whisper a hint, which puts one card where the dealer had it. If your machine would already win, he only smiles |
 | r, s | Deal the same day of the next week, or skip to the next day |
 | u, ?, q | Undo, read the rules, quit |
 

@@ -98,7 +98,17 @@ pub fn App.turn_to(edit self, page: Int) {
 }
 
 // Makes the machine one card more like the dealer's, going in the order that its gadgets fire.
+// One that already wins is left alone.
 pub fn App.take_hint(edit self) {
+  claim if Morning.new(old @built, old @deal.job).ending(old @deal.job) is :success {
+    identical(self, App { ..old self, notice: "He smiles in his sleep. Press Space to run it." })
+  }
+
+  if Morning.new(@built, @deal.job).ending(@deal.job) is :success {
+    @notice = "He smiles in his sleep. Press Space to run it."
+    return
+  }
+
   solution = @deal.solution
   for cue in cues_of(solution) {
     gadget = solution.shelves[cue.shelf] else panic("a cue's shelf holds its gadget")
@@ -119,7 +129,7 @@ pub fn App.take_hint(edit self) {
     }
   }
 
-  @notice = "He smiles in his sleep. Press Space to run it."
+  panic("a machine that's just like the dealer's wins")
 }
 
 // Deals the same day of the next week.

@@ -1,3 +1,7 @@
+import ./games { games }
+import ./model { Model }
+import ./morning { Job }
+
 fn wins(state: App) -> Bool {
   Morning.new(state.built, state.deal.job).ending(state.deal.job) is :success
 }
@@ -15,6 +19,48 @@ test "hints turn any machine into one that wins" (day: Day, moves: List<(u8, Pla
   expect wins(state)
   state.take_hint()
   expect state.notice == "He smiles in his sleep. Press Space to run it."
+}
+
+fn check_hint(game: App) {
+  var hinted = copy game
+  hinted.take_hint()
+  if Model.new(game.built, game.deal.job).unmet_goals.is_empty() {
+    expect hinted == App { ..game, notice: "He smiles in his sleep. Press Space to run it." }
+  } else {
+    expect hinted.notice.starts_with("He mumbles") and hinted.built != game.built
+    hinted.undo()
+    expect hinted.built == game.built
+  }
+}
+
+test "a hint changes a machine just when it wouldn't win" (week: Week, day: Day) {
+  set_time_limit(120s)
+  for game in games(week, day, 30) { check_hint(game) }
+}
+
+test "a spare card that's idle or misfires doesn't draw a hint" {
+  var state = App.new(1, :tuesday)
+  for _ in 0..state.deal.hand.size { state.take_hint() }
+  state.select(state.deal.hand.find(:spoon_windmill) else panic("it's this hand's spare"))
+  state.lay(:hall)
+  if each(true, false) {
+    state.tie(:clock)
+    expect Model.new(state.built, state.deal.job).firings.any(fired => not fired.missing.is_empty())
+  }
+
+  expect wins(state) and state.built != state.deal.solution
+  check_hint(state)
+}
+
+test "a machine that's only a minute late still draws a hint" {
+  var state = App.new(24, :thursday)
+  for _ in 0..state.deal.hand.size { state.take_hint() }
+  state.select(state.deal.hand.find(:door_winch) else panic("it's in this hand"))
+  state.tie(:gadget(:earmuff_crane))
+
+  lenient = Job { ..state.deal.job, last_minute: state.deal.job.last_minute + 1 }
+  expect not wins(state) and Model.new(state.built, lenient).unmet_goals.is_empty()
+  check_hint(state)
 }
 
 test "undo takes back each change, and skips keys that changed nothing" {

@@ -102,6 +102,16 @@ test "Enter skips to the end, and stepping stops there" {
   expect screen_after(winning_keys + " ".repeat(20)) == ending
 }
 
+const smile = "He smiles in his sleep. Press Space to run it."
+
+test "a hint leaves a winning machine alone, and adds nothing to undo" {
+  reassured = screen_after("{winning_keys}w")
+  expect reassured.lines()[..23] == screen_after(winning_keys).lines()[..23]
+  expect reassured.contains(smile) and reassured.contains("─ Revolving Door ─")
+  expect screen_after("{winning_keys}wu").contains("e Revolving Door  ←? idle")
+  expect screen_after("{winning_keys}wuw").contains("He mumbles, \"Roller Rug... Bedroom...\"")
+}
+
 test "a mishap is shown with its cause, and the machine can then be mended" {
   buttered = screen_after("i10  ")
   expect buttered.contains("The Buttering Arm misfires, and butters him")
