@@ -23,6 +23,8 @@ It needs a terminal of at least 80 by 24.
     tmp/main                          # Monday of a random week
     tmp/main --week 1 --day friday    # the same hand every time
 
+When you quit, by q or Ctrl-C, it prints the options that deal the hand in play again.
+
 To see the mishap above, run `tmp/main --week 1`, press Enter, type `a10g1af1g`, and press Space
 four times. To win that day from the start, type `a10f1ag1fd1gb2dh3bi3hc3ie4c`, Space and Enter.
 

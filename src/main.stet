@@ -24,7 +24,8 @@ const random_weeks = 9999
 // How long the program has to finish after a signal such as SIGTERM.
 const time_to_stop = 5s
 
-// Takes over the terminal, runs the view until it ends, and then puts the terminal back.
+// Takes over the terminal, runs the view until it ends, and then puts the terminal back. If it was
+// the player who left, it says how to get the hand back.
 fn run_on_screen(edit app: App) -> ui.Ending {
   (ending, received) = terminal.full_screen(time_to_stop, screen => with ScreenIo = screen.io() {
     // Without Alt, Esc and a quick second key count as two keys.
@@ -35,7 +36,13 @@ fn run_on_screen(edit app: App) -> ui.Ending {
   })
 
   // If a signal stopped the program, it exits by that signal once main has returned.
-  if received is some(signal) { Signals.exit_with_signal(signal) }
+  if received is some(signal) {
+    Signals.exit_with_signal(signal)
+  } else {
+    deal = app.deal
+    Console.print("To deal this hand again, run with: --week {deal.week} --day {deal.day.name}")
+  }
+
   ending
 }
 

@@ -2,6 +2,7 @@
 import sockets { FakeSignals }
 import system { FakeEnv, FakeLog, FakeStdin, FakeStdout }
 import unix { FakeTerminal }
+import extra/tui
 
 with Env = FakeEnv.new(),
   Log = FakeLog.new(),
@@ -25,14 +26,77 @@ test "Ctrl-C isn't a success" {
   expect main() == 130
 }
 
+const advice = "To deal this hand again, run with: "
+const leave_screen = "\x1b[?1049l"
+
+// All that was printed once the terminal had left the game's screen.
+fn parting_words() -> Text {
+  (_, some(after)) = Stdout.out.utf8_lossy().cut_text(leave_screen) else panic("it never left")
+  copy after
+}
+
+test "quitting says how to deal the hand that was in play" {
+  run_as_written()
+  (key, code) = each(("q", 0), ("\x03", 130))
+  Env.arguments = ["--week", "7", "--day", "friday"]
+  if each(true, false) {
+    Stdin.after(1s, "\rsru{key}r")
+  } else {
+    for at, typed in ["\r", "s", "r", "u", key] { Stdin.after(1s * (at + 1), typed) }
+  }
+
+  expect main() == code
+  expect parting_words() == "{advice}--week 8 --day monday\n"
+}
+
+// Runs the game, types the keys and quits. Returns its last screen, and the options that it prints.
+fn play_and_quit(arguments: Str, keys: Str) -> (Text, Text) {
+  Env.arguments = arguments.words().map(word => copy word)
+  Stdout.out.clear()
+  Stdin.after(1s, keys)
+  Stdin.after(2s, "q")
+  expect main() == 0
+
+  var pane = tui.Pane.new(80, 24, 0)
+  _ = pane.push(Stdout.out.cut_bytes(leave_screen).0)
+  parting = parting_words()
+  options = parting.strip_prefix(advice) else panic("it gave no options")
+  (pane.frame(0).text(), copy options.trim())
+}
+
+test "the options that it prints deal the same hand again" {
+  run_as_written()
+  arguments = each("", "--week 4294967295 --day {each(Day.all).name}")
+  (shown, options) = play_and_quit(arguments, "\r")
+  expect shown.contains(", week ") and play_and_quit(options, "\r") == (shown, options)
+}
+
+test "quitting on the opening page names the week that was drawn" {
+  run_as_written()
+  Random.below.answer_next(41)
+  (opening, options) = play_and_quit("", "")
+  expect opening.contains("To begin") and options == "--week 42 --day monday"
+
+  Random.below.answer_next(41)
+  expect play_and_quit("", "\r") == play_and_quit(options, "\r")
+}
+
 test "the terminal is put back after SIGTERM" {
   run_as_written()  // If the signal were lost, the program would rightly keep running.
   Signals.after(1s, :term)
   _ = main()
   expect Terminal.mode is :normal and Signals.exit_signal == :term
+  expect not Stdout.out.contains(advice)
 }
 
 test "it says so if there's no terminal" {
   Terminal.attached = false
   expect main() == 1 and Log.lines.any(line => line.contains("can't use the terminal"))
+  expect not Stdout.out.contains(advice)
+}
+
+test "a bad option prints nothing on standard output" {
+  run_as_written()
+  Env.arguments = ["--day", "sunday"]
+  expect main() == 2 and Stdout.out.is_empty()
 }

@@ -38,6 +38,7 @@ fn main() {
   terminal.add("\r".bytes)
   wait_for(terminal, edit screen, "Monday, week")
   terminal.add("q".bytes)
+  wait_for(terminal, edit screen, "To deal this hand again, run with: --week ")
 
   // Read to the end, since it can't end while the terminal's buffer is full.
   while tasks.limit_waits(10s, () => terminal.next()) is not none {}
