@@ -71,6 +71,8 @@ Machines:
   wall or floor.
 - Any such machine, and so the dealer's, can be built from an empty house by laying, shifting and
   tying its cards. That the keys make those moves is only tested.
+- If the machine would win, a hint changes nothing but the bottom line's message: not the machine,
+  the picked card or what undo brings back. What a hint does to any other machine is only tested.
 - The morning that's being watched is that of the machine in the house, on the day's job.
 
 Reports:
@@ -105,6 +107,6 @@ machines that are some random moves away from the dealer's. That covers:
 On drawn games, tests also check that laying, tying and hints leave no text cut off, and that each
 screen takes the keys that it offers.
 
-Other tests cover that the dealer finds a hand at all, that its machine can be typed in and wins,
-that a card's words match its needs and changes, hints, undo, the drawing of the sleeper, the other
-screens and the keys.
+Other tests cover that the dealer finds a hand at all, that its machine can be typed in, wins and
+washes him before any garment goes on, that a card's words match its needs and changes, hints, undo,
+the line that's printed on quitting, the drawing of the sleeper, the other screens and the keys.
