@@ -23,8 +23,9 @@ test "the dealer's machine washes him before any garment goes on" (week: Week) {
   deal = Deal.new(week, each(Day.tuesday, Day.friday))
   worlds = Morning.new(deal.solution, deal.job).worlds
   washed = worlds.find_where(now => now.has(:washed)) else panic("he's never washed")
-  garment = each(Fact.socks, :trousers, :shirt, :boots, :coat, :hat)
-  expect not worlds[..washed + 1].any(now => now.has(garment))
+  for garment in [Fact.socks, :trousers, :shirt, :boots, :coat, :hat] {
+    expect not worlds[..washed + 1].any(now => now.has(garment))
+  }
 }
 
 // The digest is from the game as it was while he could still be washed in his socks.
