@@ -1,7 +1,9 @@
 # Notes
 
 ## Open questions
-None.
+1. If a game can't save, and then finds another diary at its file's name, as when a disk is plugged
+   back in, should it merge the two? For now it leaves that file alone, and goes on saying that the
+   diary isn't being saved, since writing over it could lose a best or a hint.
 
 ## Rules that must always hold
 1. Every hand that I'm dealt can get him out of the door in time.
@@ -15,6 +17,9 @@ None.
 8. He's never washed while he's wearing any garment: socks, trousers, shirt, boots, coat or hat.
    Earmuffs aren't clothes.
 9. A hint never changes a machine that would win.
+10. A hand's best never gets worse, and its machine really wins that hand in the minute shown.
+11. No win after a hint on that hand earns more than one star.
+12. Playing one hand never changes another's machine, best or hints.
 
 ## Other rules
 - The clock stands in the Bedroom and pulls its strings at 7:00.
@@ -45,3 +50,21 @@ None.
 - q quits at once, without asking. After q or Ctrl-C, once the terminal is put back, one line on
   standard output gives the week and day of the hand that was in play. There's no such line if the
   game never opened, or if a signal stopped it.
+- A run of the morning records its win once, so stepping back and on again shows the same verdict.
+- v keeps the picked card. Like u and w, neither v nor y works while I'm choosing a trigger.
+- On the diary's page, ↑ and ↓ stop at Monday and Friday, and turning the week keeps the picked day.
+  Week 0 comes after the last week. Enter on the hand in play adds no step to undo.
+- A day is "begun" only while a card is laid, and a best is shown even if the house is empty.
+- A hand is in play from the moment that the game opens on it, even behind the rules page.
+- If the diary can't be read, is damaged or isn't a diary, or another running game has it, the game
+  names the file and the reason on standard error, exits with 1, and leaves the file untouched. An
+  empty file isn't a diary.
+- If saving fails, as it does for a read-only diary, or there's no home folder, play goes on, and the
+  workshop says so and why. Each later change tries again with everything unsaved, and so does
+  quitting. The game makes no folders. With `--no-diary` there's no warning.
+- A diary that's deleted during play is written again, in full, at the next change.
+- A killed game or a closed terminal loses at most the last key's change, and never stops the next
+  game opening.
+- If an undamaged diary has a machine that doesn't fit its hand, or a best that doesn't win it, that
+  machine or best is ignored. Only a forged file or a changed dealer could bring that about.
+- With 1,000 hands in the diary, the game opens within a second, and keys don't lag.
