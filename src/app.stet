@@ -1,6 +1,7 @@
 // The state of the game, and what the player can do to it. This knows nothing about the screen.
 import ./cards { Card }
 import ./dealer { Day, Deal, Week }
+import ./diary { Diary }
 import ./machine { Direction, Machine, Refusal, Trigger }
 import ./morning { Morning }
 import ./timetable { cues_of, is_timetable_of }
@@ -23,7 +24,8 @@ data Snapshot { deal: Deal, built: Machine, selected: Size } where selected < de
 
 pub type App {
   pub readonly deal: Deal,
-  pub readonly built: Machine = Machine.new(),
+  pub readonly built: Machine,
+  pub readonly diary: Diary,
   pub readonly selected: Size = 0,
   pub readonly mode: Mode = :building,
   // Why the last key did nothing, or what else it did.
@@ -36,6 +38,9 @@ pub type App {
   claim @built.is_made_from(@deal.hand)
   claim every snapshot in @past { snapshot.built.is_made_from(snapshot.deal.hand) }
 
+  // The diary is never behind the game.
+  claim @diary.last_played == @deal.date() and @diary.entry(@deal).built == @built
+
   // The morning that's shown is that of the machine in the house, on this day's job.
   claim if @mode is :watching(replay) {
     replay.morning == Morning.new(@built, @deal.job) and replay.page <= replay.last_page()
@@ -43,7 +48,11 @@ pub type App {
 
   claim if @mode is :watching(replay) { is_timetable_of(@built, replay.morning.cues) }
 
-pub fn App.new(week: Week, day: Day) -> App { App { deal: Deal.new(week, day) } }
+pub fn App.new(week: Week, day: Day, take kept: Diary = Diary.new()) -> App {
+  deal = Deal.new(week, day)
+  kept.come_to(deal.date())
+  App { built: kept.entry(deal).built, deal, diary: kept }
+}
 
 pub fn App.card(self) -> Card { @deal.hand[@selected] }
 
@@ -146,12 +155,9 @@ pub fn App.next_day(edit self) {
 
 pub fn App.undo(edit self) {
   if @past.pop() is some(snapshot) {
-    self = App {
-      deal: snapshot.deal,
-      built: snapshot.built,
-      selected: snapshot.selected,
-      past: replace(edit @past, []),
-    }
+    if snapshot.deal == @deal { @set_machine(snapshot.built) }
+    @resume(snapshot.deal)
+    @selected = snapshot.selected
   } else {
     @notice = "There's nothing to undo."
   }
@@ -159,7 +165,13 @@ pub fn App.undo(edit self) {
 
 fn App.deal_afresh(edit self, week: Week, day: Day) {
   @remember()
-  self = App { deal: Deal.new(week, day), past: replace(edit @past, []) }
+  @resume(Deal.new(week, day))
+}
+
+// Opens the workshop on a hand, with its machine as it was left.
+fn App.resume(edit self, take deal: Deal) {
+  @diary.come_to(deal.date())
+  self = App { built: @diary.entry(deal).built, deal, diary: @diary, past: replace(edit @past, []) }
 }
 
 fn App.remember(edit self) {
@@ -175,11 +187,17 @@ fn App.try_edit(edit self, change: fn(edit Machine) fails Refusal) -> Bool {
   }
 
   if changed != @built { @remember() }
+  @set_machine(changed)
+  true
+}
+
+fn App.set_machine(edit self, take built: Machine) {
+  proved require built.is_made_from(@deal.hand)
 
   // A morning belongs to the machine that ran it.
   if @mode is :watching(_) { @mode = :building }
-  @built = changed
-  true
+  @built = built
+  @diary.keep_machine(@deal.date(), built)
 }
 
 fn App.refuse(edit self, refusal: Refusal) {

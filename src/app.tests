@@ -102,3 +102,34 @@ test "a change to the machine ends the morning that was being watched" {
   state.take_hint()
   expect state.mode is :building
 }
+
+test "coming to a hand in any way brings back its machine" {
+  var first = App.new(2, :tuesday)
+  for _ in 0..3 { first.take_hint() }
+
+  var state = App.new(2, :tuesday, first.diary)
+  expect state.built == first.built
+  state.undo()
+  expect state.notice == "There's nothing to undo."
+
+  state = App.new(1, :tuesday, first.diary)
+  expect state.built == Machine.new()
+  state.redeal()
+  expect state.built == first.built
+
+  state = App.new(2, :monday, first.diary)
+  state.next_day()
+  expect state.built == first.built
+}
+
+test "the diary follows an undo" {
+  var state = App.new(1, :monday)
+  state.lay(:bedroom)
+  laid = state.diary
+  state.tie(:clock)
+  state.next_day()
+  expect state.diary.last_played?.day == Day.tuesday
+  state.undo()
+  state.undo()
+  expect state.diary == laid
+}

@@ -19,6 +19,9 @@ pub table Day | title: Str  | slack: Int | spares: Size | wants: [Fact] {
 // The same week and day always bring the same hand.
 pub type Week = u32
 
+// Names a hand.
+pub data Date { week: Week, day: Day }
+
 // Each card in a hand is known by a letter, from a to p.
 pub const max_hand_size = shelf_count
 
@@ -36,10 +39,11 @@ pub type Deal {
   claim @solution.is_made_from(@hand)
   claim Morning.new(@solution, @job).ending(@job) is :success
 
+pub fn Deal.date(self) -> Date { Date { week: @week, day: @day } }
+
 // Whether the machine is built from the hand, and does the job.
 fn can_win(hand: [Card], built: Machine, job: Job) -> Bool {
-  built.shelves.all(slot => slot.map(gadget => hand.has(gadget.card)) else true)
-    and Morning.new(built, job).ending(job) is :success
+  built.has_only(hand) and Morning.new(built, job).ending(job) is :success
 }
 
 pub fn Deal.new(week: Week, day: Day) -> Deal {

@@ -69,6 +69,10 @@ pub spec fn Machine.is_made_from(self, hand: [Card]) -> Bool {
   }
 }
 
+pub fn Machine.has_only(self, hand: [Card]) -> Bool {
+  @shelves.all(slot => slot.map(gadget => hand.has(gadget.card)) else true)
+}
+
 pub fn Machine.new() -> Machine { Machine {} }
 
 pub fn Machine.shelf_of(self, card: Card) -> Shelf? { shelf_in(@shelves, card) }
