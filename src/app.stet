@@ -1,7 +1,7 @@
 // The state of the game, and what the player can do to it. This knows nothing about the screen.
 import ./cards { Card }
 import ./dealer { Day, Deal, Week }
-import ./diary { Diary }
+import ./diary { Diary, Entry, Verdict }
 import ./machine { Direction, Machine, Refusal, Trigger }
 import ./morning { Morning }
 import ./timetable { cues_of, is_timetable_of }
@@ -14,8 +14,9 @@ pub type Mode =
   | reading_rules
   | reading_cards
 
-// Page 0 is dawn. Then there's a page for each gadget that fired, and one for the ending.
-pub data Replay { morning: Morning, page: Size = 0 }
+// Page 0 is dawn. Then there's a page for each gadget that fired, and one for the ending. A win
+// gets its verdict when that page is first reached.
+pub data Replay { morning: Morning, page: Size = 0, verdict: Verdict? = none }
 
 pub fn Replay.last_page(self) -> Size { @morning.fired_count() + 1 }
 
@@ -55,6 +56,8 @@ pub fn App.new(week: Week, day: Day, take kept: Diary = Diary.new()) -> App {
 }
 
 pub fn App.card(self) -> Card { @deal.hand[@selected] }
+
+pub fn App.entry(self) -> Entry { @diary.entry(@deal) }
 
 pub fn App.clear_notice(edit self) { @notice.clear() }
 
@@ -103,11 +106,15 @@ pub fn App.start_morning(edit self) {
 
 // Does nothing if the morning has no such page.
 pub fn App.turn_to(edit self, page: Int) {
-  if edit @mode is :watching(replay) and 0 <= page <= replay.last_page() { replay.page = page }
+  if edit @mode is :watching(replay) and 0 <= page <= replay.last_page() {
+    replay.page = page
+    if page == replay.last_page() and replay.verdict is none {
+      replay.verdict = @diary.record_win(@deal, @built)
+    }
+  }
 }
 
-// Makes the machine one card more like the dealer's, going in the order that its gadgets fire.
-// One that already wins is left alone.
+// A machine that already wins is left alone, and that doesn't count as a hint.
 pub fn App.take_hint(edit self) {
   claim if Morning.new(old @built, old @deal.job).ending(old @deal.job) is :success {
     identical(self, App { ..old self, notice: "He smiles in his sleep. Press Space to run it." })
@@ -118,6 +125,13 @@ pub fn App.take_hint(edit self) {
     return
   }
 
+  before = @built
+  @follow_dealer()
+  if @built != before { @diary.count_hint(@deal.date()) }
+}
+
+// Makes the machine one card more like the dealer's, going in the order that its gadgets fire.
+fn App.follow_dealer(edit self) {
   solution = @deal.solution
   for cue in cues_of(solution) {
     gadget = solution.shelves[cue.shelf] else panic("a cue's shelf holds its gadget")

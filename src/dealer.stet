@@ -41,6 +41,15 @@ pub type Deal {
 
 pub fn Deal.date(self) -> Date { Date { week: @week, day: @day } }
 
+// The minute at which a machine gets him out, or none if it doesn't win this hand.
+pub fn Deal.winning_minute(self, built: Machine) -> Int? {
+  if can_win(@hand, built, @job) { Morning.new(built, @job).end_minute(@job) } else { none }
+}
+
+pub fn Deal.par(self) -> Int {
+  @winning_minute(@solution) else panic("the dealer's machine wins")
+}
+
 // Whether the machine is built from the hand, and does the job.
 fn can_win(hand: [Card], built: Machine, job: Job) -> Bool {
   built.has_only(hand) and Morning.new(built, job).ending(job) is :success

@@ -1,6 +1,7 @@
 // The screen on which the player steps through the morning, and its keys.
 import extra/term_ui as ui
 import ./app { App, Replay }
+import ./diary { Verdict }
 import ./house { Scene }
 import ./panels
 import ./report { Report }
@@ -24,7 +25,10 @@ pub fn show(edit state: App, replay: Replay) {
       )
 
       // Each page has a name of its own, so that it opens at the top.
-      ui.scroll("page {replay.page}", () => show_report(report_of(state, replay)))
+      ui.scroll("page {replay.page}", () => {
+        show_report(report_of(state, replay))
+        if is_over and replay.verdict is some(verdict) { show_verdict(verdict, state.deal.par()) }
+      })
     })
 
     if not is_over { ui.column(width: :fixed(26), () => show_facts(scene.now)) }
@@ -72,6 +76,22 @@ fn show_report(told: Report) {
       })
     }
   })
+}
+
+fn show_verdict(verdict: Verdict, par: Int) {
+  win = verdict.win
+  stars = "{styles.star_row(win.stars)} {win.stars.with_noun("star", "stars")}"
+  gap = (win.minute - par).abs().with_noun("minute", "minutes")
+  pace = if win.minute == par {
+    "at par"
+  } else if win.minute < par {
+    "{gap} under par"
+  } else {
+    "{gap} over par"
+  }
+
+  news = if verdict.is_new_best { "A new best!" } else { "Your best still stands." }
+  ui.label(" {stars}, {pace}. {news}", style: styles.warm)
 }
 
 fn show_facts(now: World) {

@@ -109,6 +109,20 @@ fn facts_text(now: State) -> Text {
   labels.join(", ")
 }
 
+// What a win adds to the last page. These games began with hints, and have never been run.
+fn verdict_words(game: App, model: Model) -> Text {
+  if not model.unmet_goals.is_empty() { return "" }
+  pace = match model.end_minute - Model.new(game.deal.solution, game.deal.job).end_minute {
+    0 => "at par"
+    1 => "1 minute over par"
+    -1 => "1 minute under par"
+    over if over > 0 => "{over} minutes over par"
+    over => "{-over} minutes under par"
+  }
+
+  " ★☆☆ 1 star, {pace}. A new best!"
+}
+
 fn check_screens(take game: App) {
   (built, hand, job) = (game.built, game.deal.hand, game.deal.job)
   (morning, model) = (Morning.new(built, job), Model.new(built, job))
@@ -127,7 +141,7 @@ fn check_screens(take game: App) {
   ending = press(edit session, edit game, " ")
   check_stage(ending, game, model, model.firings.size, model.end_minute)
   expect read_report(edit session, edit game, 79)
-    == words_of(report.of_ending(morning, built, hand, job))
+    == words_of(report.of_ending(morning, built, hand, job)) + verdict_words(game, model)
 
   // Only a win leads on to the next day.
   (day, has_won) = (game.deal.day, model.unmet_goals.is_empty())

@@ -1,6 +1,7 @@
 // The styles and small pieces of text that the screens share. Nothing is told by color alone.
 import extra/tui { Run, Style }
 import ./cards { Card }
+import ./diary { Stars, Win, max_stars }
 import ./world { Condition }
 
 pub const plain = Style {}
@@ -16,6 +17,10 @@ pub fn run(text: Str, style: Style = plain) -> Run { Run { text, style } }
 
 // The clock sets the machine off at 7:00.
 pub fn time_of_day(minute: Int) -> Text { "{7 + minute / 60}:{(minute % 60).zero_pad(2)}" }
+
+pub fn star_row(stars: Stars) -> Text { "★".repeat(stars) + "☆".repeat(max_stars - stars) }
+
+pub fn score(win: Win) -> Text { "{star_row(win.stars)} at {time_of_day(win.minute)}" }
 
 // The key that picks the card at this position in a hand.
 pub fn letter_at(position: Size) -> Char { Char(u8('a' + position)) }

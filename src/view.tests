@@ -207,3 +207,54 @@ test "no keys crash the game, or lay a card from outside the hand" (day: Day, ch
   // Whatever was built, its morning can be told to the end.
   expect type_into(edit state, escape + " ".repeat(20)).contains("The end")
 }
+
+// These win at 7:20, 7:08 and 7:06.
+const slow = winning_keys
+const level = "a10b10f20g2ac20h3fd3hi4he4h"
+const quick = "a10b10g2bc20f20h3fd3gi4de4d"
+const clear = "axbxcxdxexfxgxhxix"
+
+// Types the keys, runs the morning and returns to the workshop. Returns the line below the
+// headline.
+fn verdict_after(edit state: App, keys: Str) -> Text {
+  ending = type_into(edit state, "{keys} \r")
+  _ = type_into(edit state, escape)
+  ending.lines()[16].trim()
+}
+
+test "a win earns stars by par, and the workshop shows the best" {
+  var state = App.new(1, :monday)
+  expect type_into(edit state, "").contains("Par 7:08, no best yet")
+  expect verdict_after(edit state, slow) == "★★☆ 2 stars, 12 minutes over par. A new best!"
+  expect type_into(edit state, "w").contains(smile)
+  expect verdict_after(edit state, clear + level) == "★★★ 3 stars, at par. A new best!"
+  expect verdict_after(edit state, clear + quick) == "★★★ 3 stars, 2 minutes under par. A new best!"
+  expect verdict_after(edit state, clear + slow)
+    == "★★☆ 2 stars, 12 minutes over par. Your best still stands."
+  expect type_into(edit state, "").contains("Par 7:08, best ★★★ at 7:06")
+}
+
+test "undo takes back neither a hint nor a win" {
+  var state = App.new(1, :monday)
+  expect verdict_after(edit state, "wu{quick}") == "★☆☆ 1 star, 2 minutes under par. A new best!"
+  expect type_into(edit state, "u".repeat(30)).contains("best ★☆☆ at 7:06")
+  expect state.built == Machine.new() and state.entry().hints == 1
+}
+
+test "a quicker win by hints doesn't beat a slow one of my own" {
+  var state = App.new(1, :monday)
+  _ = verdict_after(edit state, slow)
+  expect type_into(edit state, "u" + "w".repeat(9)).contains(smile)
+  expect verdict_after(edit state, "") == "★☆☆ 1 star, at par. Your best still stands."
+  expect type_into(edit state, "").contains("best ★★☆ at 7:20") and state.entry().hints == 8
+}
+
+test "a win is recorded on the last page, once for each run" {
+  var state = App.new(1, :monday)
+  expect type_into(edit state, slow + " ".repeat(10)).contains("Step 9 of 9")
+  expect state.entry().best is none
+  expect type_into(edit state, " ").contains("A new best!")
+  expect not type_into(edit state, left).contains("★")
+  expect type_into(edit state, right).contains("A new best!")
+  expect verdict_after(edit state, escape).ends_with("Your best still stands.")
+}

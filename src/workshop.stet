@@ -5,7 +5,7 @@ import ./app { App }
 import ./cards { Card, any_room }
 import ./house { Scene }
 import ./panels
-import ./styles { letter_at, run }
+import ./styles { letter_at, run, time_of_day }
 
 // The hand is laid out in two columns.
 const hand_rows = 8
@@ -20,7 +20,7 @@ pub fn show(edit state: App) {
 
   ui.row(height: :fill, () => {
     ui.column(width: :fixed(2 * hand_column_width), () => {
-      panels.heading("Cards")
+      panels.heading("Cards ─ {par_and_best(state)}")
       ui.canvas((edit frame) => draw_hand(edit frame, state))
     })
 
@@ -28,6 +28,11 @@ pub fn show(edit state: App) {
   })
 
   if is_tying { tying_keys(edit state) } else { building_keys(edit state) }
+}
+
+fn par_and_best(state: App) -> Text {
+  best = if state.entry().best is some(win) { "best {styles.score(win)}" } else { "no best yet" }
+  "Par {time_of_day(state.deal.par())}, {best}"
 }
 
 fn can_pull(state: App, puller: Card) -> Bool {
