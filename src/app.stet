@@ -155,6 +155,18 @@ fn App.follow_dealer(edit self) {
   panic("a machine that's just like the dealer's wins")
 }
 
+pub fn App.bring_back_best(edit self) {
+  match @entry().best {
+    none => @notice = "There's no best for this hand yet."
+    some(best) if best.built == @built => @notice = "Your best machine is already in the house."
+    some(best) => {
+      @remember()
+      @set_machine(best.built)
+      @notice = "Your best machine is back."
+    }
+  }
+}
+
 // Deals the same day of the next week.
 pub fn App.redeal(edit self) { @deal_afresh(@deal.week +% 1, @deal.day) }
 

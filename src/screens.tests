@@ -161,7 +161,7 @@ test "whatever key is pressed, nothing is cut off" (week: Week, day: Day, pick: 
   game = games(week, day, 6)[6]
   card = letter(game, game.deal.hand[pick % game.deal.hand.size])
   for opening in [card, "{card}t"] {
-    for key in "01234abcdefghijklmnoptuwx?\t ".chars {
+    for key in "01234abcdefghijklmnoptuvwx?\t ".chars {
       var played = copy game, session = ui.Session.new((80, 24))
       screen = press(edit session, edit played, "{opening}{key}")
       expect screen.rows.filter(row => row.contains("…")) == []

@@ -192,7 +192,7 @@ test "all of every card's face fits in the workshop" (week: u8, day: Day) {
 }
 
 // Letters and rooms are what take a machine somewhere, so there are more of those.
-const all_keys = "abcdefghijklmnop1234123412340000ttxuwwww-+rs?\t   \r\x1b"
+const all_keys = "abcdefghijklmnop1234123412340000ttxuvwwww-+rs?\t   \r\x1b"
 
 test "no keys crash the game, or lay a card from outside the hand" (day: Day, choices: List<u8>) {
   set_time_limit(120s)
@@ -257,4 +257,30 @@ test "a win is recorded on the last page, once for each run" {
   expect not type_into(edit state, left).contains("★")
   expect type_into(edit state, right).contains("A new best!")
   expect verdict_after(edit state, escape).ends_with("Your best still stands.")
+}
+
+test "v brings back the best machine, as one step of undo" {
+  var state = App.new(1, :monday)
+  _ = verdict_after(edit state, quick)
+  best = state.built
+  before = type_into(edit state, clear + slow)
+  expect type_into(edit state, "v").contains("Your best machine is back.") and state.built == best
+  expect type_into(edit state, "v").contains("already in the house")
+  expect type_into(edit state, "u") == before
+}
+
+test "v only says so if there's no best" {
+  var state = App.new(1, :monday)
+  expect type_into(edit state, "{slow}   {escape}v").contains("There's no best")
+  expect type_into(edit state, "u") == screen_after("{slow}u")
+}
+
+test "on a tie the older best stays" {
+  var state = App.new(1, :monday)
+  _ = verdict_after(edit state, slow)
+  expect verdict_after(edit state, "e+")
+    == "★★☆ 2 stars, 12 minutes over par. Your best still stands."
+  expect state.built.shelf_of(:revolving_door) == 13
+  _ = type_into(edit state, "v")
+  expect state.built.shelf_of(:revolving_door) == 12
 }

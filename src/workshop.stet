@@ -102,6 +102,7 @@ fn building_keys(edit state: App) {
   if ui.is_pressed(:char('?')) { state.open_rules() }
   if ui.is_pressed(:char('u')) { state.undo() }
   if ui.is_pressed(:char('w')) { state.take_hint() }
+  if ui.is_pressed(:char('v')) { state.bring_back_best() }
   if ui.is_pressed(:char('r')) { state.redeal() }
   if ui.is_pressed(:char('s')) { state.next_day() }
   if ui.is_pressed(:char('-')) { state.shift(:up) }
