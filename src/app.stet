@@ -13,6 +13,14 @@ pub type Mode =
   | watching(Replay)
   | reading_rules
   | reading_cards
+  | reading_diary(DiaryPage)
+
+// Dealing is too slow to repeat for each frame, so the page holds its week's deals.
+pub data DiaryPage { week: Week, picked: Day, deals: List<Deal> }
+
+fn DiaryPage.new(week: Week, picked: Day) -> DiaryPage {
+  DiaryPage { week, picked, deals: Day.all.map(day => Deal.new(week, day)) }
+}
 
 // Page 0 is dawn. Then there's a page for each gadget that fired, and one for the ending. A win
 // gets its verdict when that page is first reached.
@@ -66,6 +74,15 @@ pub fn App.back_to_building(edit self) { @mode = :building }
 pub fn App.open_rules(edit self) { @mode = :reading_rules }
 
 pub fn App.spread_cards(edit self) { @mode = :reading_cards }
+
+pub fn App.open_diary(edit self, week: Week, picked: Day) {
+  @mode = :reading_diary(DiaryPage.new(week, picked))
+}
+
+// Does nothing if the week has no day at that position.
+pub fn App.pick_day(edit self, position: Int) {
+  if edit @mode is :reading_diary(page) and Day.all.get(position) is some(day) { page.picked = day }
+}
 
 // Does nothing if the hand has no card at that position.
 pub fn App.select(edit self, position: Int) {
@@ -177,6 +194,10 @@ pub fn App.next_day(edit self) {
   } else {
     @deal_afresh(@deal.week +% 1, :monday)
   }
+}
+
+pub fn App.play(edit self, week: Week, day: Day) {
+  if week == @deal.week and day == @deal.day { @mode = :building } else { @deal_afresh(week, day) }
 }
 
 pub fn App.undo(edit self) {

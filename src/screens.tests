@@ -161,7 +161,7 @@ test "whatever key is pressed, nothing is cut off" (week: Week, day: Day, pick: 
   game = games(week, day, 6)[6]
   card = letter(game, game.deal.hand[pick % game.deal.hand.size])
   for opening in [card, "{card}t"] {
-    for key in "01234abcdefghijklmnoptuvwx?\t ".chars {
+    for key in "01234abcdefghijklmnoptuvwxy?\t ".chars {
       var played = copy game, session = ui.Session.new((80, 24))
       screen = press(edit session, edit played, "{opening}{key}")
       expect screen.rows.filter(row => row.contains("…")) == []
@@ -177,6 +177,7 @@ fn keys_named(word: Str) -> List<Key> {
     "Tab" => [:tab]
     "Space" => [:char(' ')]
     "←" => [:left]
+    "←→" => [:left, :right]
     "↑↓" => [:up, :down]
     else => match word.char_list() {
       [only] => [:char(only)]
@@ -195,7 +196,7 @@ fn Screen.offered_keys(self) -> List<Key> {
 test "each screen takes the keys that it offers" (week: Week, day: Day) {
   set_time_limit(120s)
   for game in games(week, day, 3) {
-    for opening in ["", "a1t", "?", "\t", " ", " \r"] {
+    for opening in ["", "a1t", "?", "y", "\t", " ", " \r"] {
       var played = copy game, session = ui.Session.new((80, 24))
       _ = press(edit session, edit played, opening)
       played.clear_notice()

@@ -38,5 +38,6 @@ fn screen(edit state: App) {
     :watching(replay) => playback.show(edit state, replay)
     :reading_rules => pages.show_rules(edit state)
     :reading_cards => pages.show_spread(edit state)
+    :reading_diary(page) => pages.show_diary(edit state, page)
   }
 }

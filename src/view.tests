@@ -192,7 +192,7 @@ test "all of every card's face fits in the workshop" (week: u8, day: Day) {
 }
 
 // Letters and rooms are what take a machine somewhere, so there are more of those.
-const all_keys = "abcdefghijklmnop1234123412340000ttxuvwwww-+rs?\t   \r\x1b"
+const all_keys = "abcdefghijklmnop1234123412340000ttxyuvwwww-+rs?\t   \r\x1b"
 
 test "no keys crash the game, or lay a card from outside the hand" (day: Day, choices: List<u8>) {
   set_time_limit(120s)
@@ -283,4 +283,70 @@ test "on a tie the older best stays" {
   expect state.built.shelf_of(:revolving_door) == 13
   _ = type_into(edit state, "v")
   expect state.built.shelf_of(:revolving_door) == 12
+}
+
+// The five days and the total on the diary's page, with single spaces between the words.
+fn diary_rows(shown: Str) -> List<Text> {
+  shown.lines()[3..23].filter(row => not row.is_blank()).map(row => row.words().list().join(" "))
+}
+
+test "the diary shows a week, and Enter plays the picked day" {
+  var state = App.new(1, :monday)
+  tuesday = type_into(edit state, "a10sa10")
+  expect diary_rows(type_into(edit state, "y")) == [
+    "Monday 7:08 0 hints begun",
+    "› Tuesday 7:09 0 hints begun",
+    "Wednesday 7:13 0 hints not begun",
+    "Thursday 7:10 0 hints not begun",
+    "Friday 7:13 0 hints not begun",
+    "0 of 15 stars",
+  ]
+  next = type_into(edit state, right)
+  expect next.contains("week 2")
+    and diary_rows(next) == [
+      "Monday 7:08 0 hints not begun",
+      "› Tuesday 7:04 0 hints not begun",
+      "Wednesday 7:04 0 hints not begun",
+      "Thursday 7:06 0 hints not begun",
+      "Friday 7:11 0 hints not begun",
+      "0 of 15 stars",
+    ]
+  expect type_into(edit state, "{left}{up}\r") == screen_after("a10")
+  expect type_into(edit state, "u") == tuesday
+}
+
+test "the diary shows each day's hints and best, and totals the stars" {
+  var state = App.new(1, :monday)
+  _ = verdict_after(edit state, quick)
+  _ = verdict_after(edit state, "s" + "w".repeat(16))
+  hints = state.deal.hand.size - 1
+  expect diary_rows(type_into(edit state, "swuy")) == [
+    "Monday 7:08 0 hints ★★★ at 7:06",
+    "Tuesday 7:09 {hints} hints ★☆☆ at 7:09",
+    "› Wednesday 7:13 1 hint not begun",
+    "Thursday 7:10 0 hints not begun",
+    "Friday 7:13 0 hints not begun",
+    "4 of 15 stars",
+  ]
+}
+
+test "the diary's weeks go round, and its days stop at the ends" {
+  expect screen_after("y{left}{left}").contains("week 4294967295 ")
+  expect screen_after("y{left}{left}{right}").contains("week 0 ")
+  expect screen_after("y{up}").contains("› Monday")
+  expect screen_after("y{down.repeat(5)}{right}\r").contains("Friday, week 2")
+}
+
+test "looking at the diary changes nothing" {
+  var state = App.new(1, :monday)
+  _ = type_into(edit state, "a10c")
+  before = state
+  _ = type_into(edit state, "y{right}{down}" + each(escape, "y", "{left}{up}\r"))
+  expect state == before
+}
+
+test "the rules tell of the diary, the stars and what a hint costs" {
+  shown = screen_after("?").words().list().join(" ")
+  expect shown.contains("v bring back your best y open the diary")
+  expect shown.contains("three stars at par") and shown.contains("earn one star ever after.")
 }
