@@ -1,4 +1,5 @@
 // What the game remembers of each hand. This knows nothing about files.
+import bytes { Bytes }
 import ./dealer { Date, Deal }
 import ./machine { Machine }
 
@@ -19,7 +20,11 @@ pub data Entry { built: Machine = Machine.new(), hints: Size = 0, best: Win? = n
 
 pub type Diary { pub readonly last_played: Date? = none, entries: Map<Date, Entry> = Map() }
 
+pub Diary is Bytes { is_saved = true }
+
 pub fn Diary.new() -> Diary { Diary {} }
+
+pub fn Diary.is_blank(self) -> Bool { @entries.is_empty() }
 
 // A diary may come from a file, and dealing all of its hands to check it would take seconds. So an
 // entry is checked here, where its hand is known, and what doesn't fit that hand is left out.

@@ -1,6 +1,7 @@
 // The player's contraption: which card is on which shelf, and the strings between them.
 part proofs/machine
 
+import bytes { Bytes }
 import ./cards { Card }
 import ./world { Place }
 
@@ -40,6 +41,8 @@ pub type Machine { pub readonly shelves: Shelves = [none; shelf_count] }
 
   // Each string comes from the clock or from another gadget that's laid, and is within reach.
   claim every shelf in 0..shelf_count { is_well_tied(@shelves, shelf) }
+
+pub Machine is Bytes
 
 spec fn has_no_card_twice(shelves: Shelves) -> Bool {
   every one in 0..shelf_count {

@@ -1,0 +1,143 @@
+import file_details
+import system { FakeDisk }
+import ./dealer { Date, Deal }
+
+with Fs, Disk, FileInfo, FileControl = FakeDisk.new()
+
+const deal = Deal.new(1, :monday)
+
+// A diary with a best, and a hint on each of so many other hands.
+fn sample(hands: Size) -> Diary {
+  var kept = Diary.new()
+  kept.come_to(deal.date())
+  kept.keep_machine(deal.date(), deal.solution)
+  _ = kept.record_win(deal, deal.solution)
+  for week in 0..hands { kept.count_hint(Date { week: u32(week), day: :friday }) }
+  kept
+}
+
+const small = sample(1)
+
+// This one takes several of the disk's blocks.
+const large = sample(300)
+
+fn write(kept: Diary) {
+  var file = DiaryFile.open("diary")
+  file.save("diary", kept)
+}
+
+test "a missing file is a new diary, and what's saved reads back as it grows and shrinks" {
+  expect DiaryFile.open("diary").saved == Diary.new()
+  for kept in [small, large, small] {
+    write(kept)
+    expect DiaryFile.open("diary").saved == kept and io.read("diary") == encode(kept)
+  }
+}
+
+test "a file that isn't a diary is refused, and left alone" {
+  text = each("hello", "hello\n", "", "\n\n")
+  io.save("diary", text)
+  expect DiaryFile.open("diary") fails Unusable(:not_a_diary)
+  expect io.read_text("diary") == text
+}
+
+test "a diary is refused if it's cut anywhere, has any bit changed, or has text added" {
+  whole = encode(small)
+  for at in 0..whole.size {
+    expect decode(whole[..at]) fails _
+    for bit in 0..8 {
+      var changed = copy whole
+      changed[at] ^= u8(1 << bit)
+      expect decode(changed) fails _
+    }
+  }
+
+  expect decode(concat([whole, each("hello", "hello\n")])) fails :damaged
+}
+
+test "a second game is kept out, before and after a save, under any name" {
+  var first = DiaryFile.open("diary")
+  file_details.make_symlink("diary", "alias")
+  expect DiaryFile.open("diary") fails Unusable(:in_use)
+  first.save("diary", small)
+  expect DiaryFile.open("diary") fails Unusable(:in_use)
+  expect DiaryFile.open("alias") fails Unusable(:in_use)
+  expect DiaryFile.open("other") succeeds
+  _ = take first
+  expect DiaryFile.open("alias").saved == small
+}
+
+test "a full disk leaves the old diary, until there's room" {
+  var file = DiaryFile.open("diary")
+  file.save("diary", small)
+  Fs.free_bytes = each(0, 100)
+  expect file.save("diary", large) fails io.Error { reason: :full, .. }
+  expect io.read("diary") == encode(small)
+  Fs.free_bytes = 1_000_000
+  file.save("diary", large)
+  expect io.read("diary") == encode(large)
+}
+
+// `power_cut` is the seed for what the disk loses. With none, that step only fails.
+fn check_broken_save(after: Diary, step: Int, power_cut: Int?) {
+  var file = DiaryFile.open("diary")
+  before = file.saved
+  if power_cut is none { Fs.failing_changes = [step] } else { Disk.power_loss_after = step }
+  file.save("diary", after) catch _ {}
+  is_saved = file.saved == after
+  _ = take file
+  if power_cut is some(seed) { Disk.restart(seed) } else { Fs.failing_changes = [] }
+  found = DiaryFile.open("diary")
+  expect found.saved == after or (found.saved == before and not is_saved)
+}
+
+test "a save that fails or loses power at any step leaves the old diary or the new" {
+  (before, after) = each((small, large), (large, small))
+  write(before)
+  check_broken_save(after, each(0..6), if each(true, false) { each(0..20) } else { none })
+}
+
+test "so does each of several such saves in a row" (saves: List<(u8, u8, Int?)>) {
+  write(small)
+  for (hands, step, power_cut) in saves { check_broken_save(sample(hands), step % 6, power_cut) }
+}
+
+test "a folder, or a diary that can't be read, is refused" {
+  io.make_folders("folder")
+  expect DiaryFile.open("folder") fails Unusable(:not_a_diary)
+  write(small)
+  file_details.chmod("diary", 0o200)
+  expect DiaryFile.open("diary") fails io.Error { reason: :denied, .. }
+}
+
+test "a read-only diary opens, but isn't saved" {
+  write(small)
+  file_details.chmod("diary", 0o444)
+  var file = DiaryFile.open("diary")
+  expect file.saved == small
+  expect file.save("diary", large) fails io.Error { reason: :denied, .. }
+}
+
+test "a diary that's deleted during play is made and locked again" {
+  var file = DiaryFile.open("diary")
+  file.save("diary", small)
+  io.remove("diary")
+  file.save("diary", large)
+  expect io.read("diary") == encode(large)
+  expect DiaryFile.open("diary") fails Unusable(:in_use)
+}
+
+test "a diary that turns up during play isn't written over" {
+  var file = DiaryFile.open("disk/diary")
+  expect file.save("disk/diary", small) fails io.Error { reason: :missing, .. }
+  io.make_folders("disk")
+  io.save("disk/diary", encode(large))
+  expect file.save("disk/diary", small) fails Unusable(:replaced)
+  expect DiaryFile.open("disk/diary").saved == large
+}
+
+test "a power cut after a failed write or sync leaves the diary as it read" {
+  write(small)
+  check_broken_save(each(sample(0), sample(72)), each(0, 1), none)
+  check_broken_save(sample(0), 0, each(0..10))
+}
