@@ -39,6 +39,7 @@ pub type App {
   pub readonly mode: Mode = :building,
   // Why the last key did nothing, or what else it did.
   pub readonly notice: Text = "",
+  pub readonly why_unsaved: Text? = none,
   past: List<Snapshot> = [],
 }
   claim @selected < @deal.hand.size
@@ -68,6 +69,8 @@ pub fn App.card(self) -> Card { @deal.hand[@selected] }
 pub fn App.entry(self) -> Entry { @diary.entry(@deal) }
 
 pub fn App.clear_notice(edit self) { @notice.clear() }
+
+pub fn App.set_why_unsaved(edit self, take reason: Text?) { @why_unsaved = reason }
 
 pub fn App.back_to_building(edit self) { @mode = :building }
 
@@ -218,7 +221,13 @@ fn App.deal_afresh(edit self, week: Week, day: Day) {
 // Opens the workshop on a hand, with its machine as it was left.
 fn App.resume(edit self, take deal: Deal) {
   @diary.come_to(deal.date())
-  self = App { built: @diary.entry(deal).built, deal, diary: @diary, past: replace(edit @past, []) }
+  self = App {
+    built: @diary.entry(deal).built,
+    deal,
+    diary: @diary,
+    why_unsaved: @why_unsaved,
+    past: replace(edit @past, []),
+  }
 }
 
 fn App.remember(edit self) {

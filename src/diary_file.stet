@@ -21,6 +21,8 @@ pub table Unusable | reason: LogLine {
 // `saved` is the diary that was last read or written. `lock` is none until the file can be written.
 pub type DiaryFile { pub readonly saved: Diary = Diary.new(), lock: io.File? = none }
 
+pub fn DiaryFile.unopened() -> DiaryFile { DiaryFile {} }
+
 // Reads the diary, and keeps other games out until the result is dropped.
 pub fn DiaryFile.open(path: Path) -> DiaryFile {
   // If it can't be made or written, the first save will say why.

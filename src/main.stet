@@ -1,22 +1,27 @@
-// getting-up [--week N] [--day DAY]
+// getting-up [--week N] [--day DAY] [--diary FILE | --no-diary]
 //
 // The Getting Up Machine, a contraption card puzzle for the terminal.
 import cli
 import io
 import screen_io { ScreenIo }
+import settings
 import terminal
 import extra/term_ui as ui
 import ./app { App }
-import ./dealer { Day, Week }
+import ./autosave { Desk, Saving }
+import ./dealer { Date, Day, Week }
+import ./diary_file { DiaryFile, Unusable }
 import ./view
 
 // Lay gadgets that get an inventor from his bed to the street without waking him.
 data Options {
-  week: Week?,         // deal the hands of week N, and not of a random one
-  day: Day = :monday,  // the day to start on
-}
+  week: Week?,       // start in week N, and not on the hand last in play
+  day: Day?,         // the day to start on
+  diary: cli.File?,  // keep the diary in FILE, and not in ~/.getting-up-diary
+  no_diary: Bool,    // keep the diary only until you quit
+} where diary is none or not no_diary, "--diary and --no-diary can't both be given"
 
-Options is cli.Cli { week as "--week N", day as "--day" }
+Options is cli.Cli { week as "--week N", day as "--day", diary as "--diary FILE" }
 
 // A random week's number is kept short enough to remember.
 const random_weeks = 9999
@@ -26,14 +31,18 @@ const time_to_stop = 5s
 
 // Takes over the terminal, runs the view until it ends, and then puts the terminal back. If it was
 // the player who left, it says how to get the hand back.
-fn run_on_screen(edit app: App) -> ui.Ending {
+fn run_on_screen(edit app: App, diary_path: Path?) -> ui.Ending {
   (ending, received) = terminal.full_screen(time_to_stop, screen => with ScreenIo = screen.io() {
     // Without Alt, Esc and a quick second key count as two keys.
     options = ui.Options { uses_mouse: false, uses_alt: false }
     ui.run(edit app, options, (edit draft, edit provider) => with ui.View = edit provider {
+      // The view runs again after each key, so a change is saved before it's seen.
+      if diary_path is some(path) { autosave.save_if_changed(edit draft, path) }
       view.show(edit draft)
     })
   })
+
+  if diary_path is some(path) { autosave.save_before_leaving(edit app, path) }
 
   // If a signal stopped the program, it exits by that signal once main has returned.
   if received is some(signal) {
@@ -46,12 +55,44 @@ fn run_on_screen(edit app: App) -> ui.Ending {
   ending
 }
 
-fn main() -> u8 {
+fn opening_date(options: Options, last_played: Date?) -> Date {
+  if options.week is none and last_played is some(last) {
+    return Date { week: last.week, day: options.day else last.day }
+  }
+
+  Date {
+    week: options.week else u32(1 + Random.below(random_weeks)),
+    day: options.day else :monday,
+  }
+}
+
+pub fn main() -> u8 {
   options = cli.read<Options>("getting-up") catch e { return cli.report(e) }
-  var app = App.new(options.week else u32(1 + Random.below(random_weeks)), options.day)
+  diary_path = if options.no_diary {
+    none
+  } else {
+    options.diary?.path() else settings.path("HOME/.getting-up-diary")
+  }
+
+  var file = DiaryFile.unopened()
+  if diary_path is some(path) {
+    file = DiaryFile.open(path) catch e {
+      return match e {
+        Unusable(problem) =>
+          io.report(1, "getting-up: can't open the diary {path}: {problem.reason}")
+        io.Error(failure) => io.report(1, "getting-up: can't open the diary {failure}")
+      }
+    }
+  }
+
+  date = opening_date(options, file.saved.last_played)
+  var app = App.new(date.week, date.day, file.saved)
+  if diary_path is none and not options.no_diary { app.set_why_unsaved("there's no home folder") }
   app.open_rules()
-  ending = run_on_screen(edit app) catch e {
-    return io.report(1, "getting-up: can't use the terminal: {e}")
+  ending = with Saving = Desk.new(file) {
+    run_on_screen(edit app, diary_path) catch e {
+      return io.report(1, "getting-up: can't use the terminal: {e}")
+    }
   }
 
   match ending {

@@ -97,6 +97,11 @@ test "it says so if there's no terminal" {
 
 test "a bad option prints nothing on standard output" {
   run_as_written()
-  Env.arguments = ["--day", "sunday"]
+  Env.arguments = if each(true, false) {
+    ["--day", "sunday"]
+  } else {
+    ["--diary", "a", "--no-diary"]
+  }
+
   expect main() == 2 and Stdout.out.is_empty()
 }

@@ -1,0 +1,210 @@
+// These tests run whole games on a simulated machine, one after another and side by side.
+import extra/tui
+import server/scenarios {
+  HostProcess, becomes_true, main_host, read_file, set_disk_fault, start_command, wait, write_file,
+}
+import ./main
+
+const home_diary = "/home/me/.getting-up-diary"
+const warning = "The diary isn't being saved"
+const run_morning = " \r\x1b"
+const slow = "a10f1ag1fd1gb2dh3bi3hc3ie4c"
+const level = "a10b10f20g2ac20h3fd3hi4he4h"
+const quick = "a10b10g2bc20f20h3fd3gi4de4d"
+const clear = "axbxcxdxexfxgxhxix"
+const bed = "a Tipping Bed     ←0"
+const rug = "b Roller Rug      ←0"
+
+fn at_home(scene: fn()) {
+  run_as_written()
+  scenarios.run(
+    main.main,
+    autostart: false,
+    settings: ["HOME=/home/me"],
+    files: [("/home/me/.profile", "")],
+    scene,
+  )
+}
+
+fn screen(game: HostProcess) -> Text {
+  var pane = tui.Pane.new(80, 24, 0)
+  _ = pane.push(game.terminal_output().bytes)
+  pane.frame(0).text()
+}
+
+fn press(game: HostProcess, keys: Str) -> Text {
+  game.type_text(keys)
+  wait(2s)
+  screen(game)
+}
+
+// Starts a game, closes the rules and types the keys.
+fn play(arguments: Str, keys: Str = "") -> HostProcess {
+  game = start_command(arguments, has_terminal: true)
+  expect becomes_true(1s, () => screen(game).contains("To begin"))
+  _ = press(game, "\r{keys}")
+  game
+}
+
+fn quit(game: HostProcess) {
+  game.type_text("q")
+  expect game.wait_for_exit(1s) == 0
+}
+
+fn check_refused(reason: Str) {
+  before = read_file(home_diary)
+  game = start_command("--week 5", has_terminal: true)
+  expect game.wait_for_exit(1s) == 1
+  expect game.terminal_output().trim() == "getting-up: can't open the diary {home_diary}: {reason}"
+  expect read_file(home_diary) == before
+}
+
+test "however a game ends, the next opens on its hand and machine, with nothing to undo"
+    with scenarios {
+  at_home(() => {
+    first = play("--week 1", "a10sa10")
+    match each(0..4) {
+      0 => first.type_text("q")
+      1 => first.type_text("\x03")
+      2 => first.signal(:hup)
+      else => first.signal(:kill)
+    }
+
+    wait(1s)
+    game = play("")
+    expect screen(game).contains("Tuesday, week 1")
+      and screen(game).contains("a Spring Mattress ←0")
+    expect press(game, "u").contains("There's nothing to undo.")
+    page = press(game, "y")
+    expect page.count("  begun") == 2 and page.count("not begun") == 3 and page.contains("0 of 15")
+    expect press(game, "\x1b[C\x1b[D\x1b[A\r").contains(bed)
+    expect press(game, "u").contains("Tuesday, week 1")
+  })
+}
+
+test "the options and the last hand choose where the game opens" with scenarios {
+  at_home(() => {
+    quit(play("--week 7 --day wednesday"))
+    (arguments, title) = each(
+      ("", "Wednesday, week 7"),
+      ("--day friday", "Friday, week 7"),
+      ("--week 3", "Monday, week 3"),
+      ("--week 3 --day tuesday", "Tuesday, week 3"),
+    )
+    quit(play("--diary other --week 9"))
+    expect screen(play(arguments)).contains(title)
+  })
+}
+
+test "a best outlasts a restart, but a diary that's cut in half is refused" with scenarios {
+  at_home(() => {
+    quit(
+      play(
+        "--week 1",
+        [slow, level, quick, slow].map(keys => "{clear}{keys}{run_morning}").join(""),
+      )
+    )
+    game = play("")
+    expect screen(game).contains("e Revolving Door  ←c 7:20")
+    expect press(game, "v").contains("e Revolving Door  ←d 7:06")
+    expect press(game, "u").contains("e Revolving Door  ←c 7:20")
+    page = press(game, "y")
+    expect page.contains("0 hints       ★★★ at 7:06") and page.contains("3 of 15")
+    quit(game)
+
+    whole = read_file(home_diary) else panic("it was saved")
+    write_file(home_diary, whole[..whole.size / 2])
+    check_refused("it's damaged")
+  })
+}
+
+test "a hint outlasts an undo and a restart" with scenarios {
+  at_home(() => {
+    quit(play("--week 1", "wu"))
+    game = play("")
+    expect not screen(game).contains("⌂")
+    expect press(game, "{quick} \r").contains("1 star, 2 minutes under par")
+    page = press(game, "\x1by")
+    expect page.contains("1 hint        ★☆☆ at 7:06") and page.count("0 hints") == 4
+  })
+}
+
+test "a file that isn't a diary is named, and left alone" with scenarios {
+  at_home(() => {
+    write_file(home_diary, "hello")
+    check_refused("it isn't a diary")
+  })
+}
+
+test "a game that finds no terminal leaves the last hand as it was" with scenarios {
+  at_home(() => {
+    quit(play("--week 1"))
+    expect start_command("--week 2").wait_for_exit(1s) == 1
+    expect screen(play("")).contains("Monday, week 1")
+  })
+}
+
+test "a second game can't have the diary, but can play without one" with scenarios {
+  at_home(() => {
+    first = play("--week 1")
+    check_refused("another running game has it")
+    expect not press(first, "wua10").contains(warning)
+
+    before = read_file(home_diary)
+    second = play("--week 1 --no-diary")
+    expect not screen(second).contains(bed) and not screen(second).contains(warning)
+    expect press(second, "{slow} \r").contains("2 stars")
+    quit(second)
+    expect read_file(home_diary) == before
+
+    quit(first)
+    expect screen(play("")).contains(bed)
+  })
+}
+
+test "of several games that start at once on a new diary, just one opens" with scenarios {
+  scenarios.run(main.main, autostart: false, () => {
+    simulate(only: [], () => {
+      games = List.filled_by(3, _ => start_command("--week 1 --diary diary", has_terminal: true))
+      wait(30s)
+      expect games.count(game => game.exit_code() == 1) == 2
+      expect games.count(game => screen(game).contains("To begin")) == 1
+    })
+  })
+}
+
+test "once a missing folder is made, the next change saves everything" with scenarios {
+  at_home(() => {
+    game = play("--week 1 --diary later/diary", "a10")
+    expect screen(game).contains(bed)
+      and screen(game).contains("{warning}: no such file or folder.")
+    write_file("later/other", "")
+    expect press(game, "c").contains(warning)
+    expect not press(game, "b10").contains(warning)
+    game.signal(:kill)
+    wait(1s)
+    shown = screen(play("--diary later/diary"))
+    expect shown.contains(bed) and shown.contains(rug)
+  })
+}
+
+test "the warning stays from hand to hand, and quitting tries once more" with scenarios {
+  at_home(() => {
+    game = play("--week 1")
+    set_disk_fault(:full)
+    expect press(game, "a10s").contains(warning) and press(game, "u").contains(warning)
+    set_disk_fault(:ok)
+    quit(game)
+    expect screen(play("")).contains(bed)
+  })
+}
+
+test "with no home folder, play goes on unsaved" with scenarios {
+  run_as_written()
+  scenarios.run(main.main, autostart: false, () => {
+    game = play("--week 1")
+    expect screen(game).contains("{warning}: there's no home folder.")
+    shown = press(game, "a10su")
+    expect shown.contains(warning) and shown.contains(bed)
+  })
+}
