@@ -49,7 +49,13 @@ pub type App {
   claim every snapshot in @past { snapshot.built.is_made_from(snapshot.deal.hand) }
 
   // The diary is never behind the game.
-  claim @diary.last_played == @deal.date() and @diary.entry(@deal).built == @built
+  claim @diary.last_played == @deal.date() and @diary.machine_for(@deal) == @built
+
+  // Whatever is done with one hand, the others stay as they were, and its own record only improves.
+  claim every pub method { @diary.differs_only_on(old @diary, (old @deal).date()) }
+  claim every pub method {
+    (old @diary).entry(old @deal).may_become(@diary.entry(old @deal))
+  }
 
   // The morning that's shown is that of the machine in the house, on this day's job.
   claim if @mode is :watching(replay) {
@@ -61,7 +67,7 @@ pub type App {
 pub fn App.new(week: Week, day: Day, take kept: Diary = Diary.new()) -> App {
   deal = Deal.new(week, day)
   kept.come_to(deal.date())
-  App { built: kept.entry(deal).built, deal, diary: kept }
+  App { built: kept.machine_for(deal), deal, diary: kept }
 }
 
 pub fn App.card(self) -> Card { @deal.hand[@selected] }
@@ -126,6 +132,13 @@ pub fn App.start_morning(edit self) {
 
 // Does nothing if the morning has no such page.
 pub fn App.turn_to(edit self, page: Int) {
+  claim if old @mode is :watching(before)
+      and @mode is :watching(after)
+      and after.verdict != before.verdict {
+    after.page == after.last_page()
+      and ((old self).entry().hints == 0 or after.verdict?.win.stars == 1)
+  }
+
   if edit @mode is :watching(replay) and 0 <= page <= replay.last_page() {
     replay.page = page
     if page == replay.last_page() and replay.verdict is none {
@@ -140,6 +153,8 @@ pub fn App.take_hint(edit self) {
     identical(self, App { ..old self, notice: "He smiles in his sleep. Press Space to run it." })
   }
 
+  claim @entry().hints == (old self).entry().hints + if @built == old @built { 0 } else { 1 }
+
   if Morning.new(@built, @deal.job).ending(@deal.job) is :success {
     @notice = "He smiles in his sleep. Press Space to run it."
     return
@@ -152,6 +167,8 @@ pub fn App.take_hint(edit self) {
 
 // Makes the machine one card more like the dealer's, going in the order that its gadgets fire.
 fn App.follow_dealer(edit self) {
+  claim @deal == old @deal and @diary.differs_only_in_machine(old @diary, @deal.date())
+
   solution = @deal.solution
   for cue in cues_of(solution) {
     gadget = solution.shelves[cue.shelf] else panic("a cue's shelf holds its gadget")
@@ -222,7 +239,7 @@ fn App.deal_afresh(edit self, week: Week, day: Day) {
 fn App.resume(edit self, take deal: Deal) {
   @diary.come_to(deal.date())
   self = App {
-    built: @diary.entry(deal).built,
+    built: @diary.machine_for(deal),
     deal,
     diary: @diary,
     why_unsaved: @why_unsaved,
