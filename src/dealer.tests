@@ -85,3 +85,19 @@ test "a player can build the dealer's machine by laying and tying" (week: Week, 
 
   expect built == solution
 }
+
+// A diary names a hand by its week and day, so a change to the dealer would cost players their
+// bests.
+test "every day keeps its hands, time limits and pars" {
+  set_time_limit(120s)
+  var dealt = ""
+  for week in 0..10 {
+    for day in Day.all {
+      deal = Deal.new(u32(week), day)
+      dealt.add("{deal.par()} {deal.job.last_minute} {deal.hand}\n")
+    }
+  }
+
+  expect codec.hex(sha256.sha256(dealt))
+    == "50c28bbd18e64e0adf7d87621d48df59906f1e5979712b30ebc1527ae47a76ea"
+}

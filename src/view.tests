@@ -4,8 +4,10 @@
 //     f Trouser Hoist   g Boot Jack   h Toaster   i Buttering Arm
 
 import ./cards { Card }
-import ./dealer { Day }
+import ./dealer { Day, Deal }
+import ./diary { Entry, Win }
 import ./machine { Gadget, Machine, room_of }
+import ./model { Model }
 import ./styles
 
 const escape = "\x1b"
@@ -349,4 +351,55 @@ test "the rules tell of the diary, the stars and what a hint costs" {
   shown = screen_after("?").words().list().join(" ")
   expect shown.contains("v bring back your best y open the diary")
   expect shown.contains("three stars at par") and shown.contains("earn one star ever after.")
+}
+
+table Act    | keys: Str {
+  lay_slow   | slow
+  lay_level  | level
+  lay_quick  | quick
+  empty      | clear
+  shift_door | "e+"
+  hint       | "w"
+  undo       | "u"
+  recall     | "v"
+  run        | " \r"
+  peek       | "   "
+  monday     | "y\x1b[A\r"
+  tuesday    | "y\x1b[A\x1b[B\r"
+  restart    | ""
+}
+
+// A plain diary's page, which keeps every win.
+data History { built: Machine = Machine.new(), hints: Size = 0, wins: List<Win> = [] }
+
+type Acts = List<Act> where it.size <= 40
+
+test "the diary agrees with a plain history of two hands" (acts: Acts) {
+  set_time_limit(120s)
+  deals = [Deal.new(1, :monday), Deal.new(1, :tuesday)]
+  var state = App.new(1, :monday), histories = [History {}, History {}]
+  for act in [Act.lay_slow] + acts {
+    if act is :restart { state = App.new(1, state.deal.day, state.diary) }
+    _ = type_into(edit state, act.keys + escape)
+
+    deal = state.deal
+    edit history = histories[Int(deal.day)]
+    if act is :monday | :tuesday | :restart { expect state.built == history.built }
+    if act is :hint and state.built != history.built { history.hints += 1 }
+    history.built = state.built
+
+    morning = Model.new(state.built, deal.job)
+    if act is :run and morning.unmet_goals.is_empty() {
+      var stars = 2
+      if morning.end_minute <= Model.new(deal.solution, deal.job).end_minute { stars = 3 }
+      if history.hints > 0 { stars = 1 }
+      history.wins.push(Win { built: state.built, stars, minute: morning.end_minute })
+    }
+
+    for day, expected in histories {
+      best = expected.wins.sorted_by(win => (-win.stars, win.minute)).first()
+      expect state.diary.entry(deals[day])
+        == Entry { built: expected.built, hints: expected.hints, best }
+    }
+  }
 }
