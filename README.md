@@ -20,8 +20,11 @@ see him tipped, trousered and fed, or buttered by mistake.
 It needs a terminal of at least 80 by 24.
 
     stet build
-    tmp/main                          # Monday of a random week
+    tmp/main                          # the hand last in play, or Monday of a random week
+    tmp/main --day friday             # Friday of that hand's week
     tmp/main --week 1 --day friday    # the same hand every time
+    tmp/main --diary FILE             # another diary than ~/.getting-up-diary
+    tmp/main --no-diary               # a diary that lasts only until you quit
 
 When you quit, by q or Ctrl-C, it prints the options that deal the hand in play again.
 
@@ -49,8 +52,26 @@ deal cards that you don't need.
 | Space | Run the morning. Then Space steps, ← steps back, Enter skips to the end and Esc returns |
 | Tab | See all your cards at once |
 | w | Hear him whisper a hint, which puts one card where the dealer had it. If your machine would already win, he only smiles |
+| v | Bring back the machine of your best win |
+| y | Open the diary. Then ↑ and ↓ pick a day, ← and → turn the week, Enter plays and Esc returns |
 | r, s | Deal the same day of the next week, or skip to the next day |
 | u, ?, q | Undo, read the rules, quit |
+
+## Stars and the diary
+Par is the minute at which the dealer's machine gets him out. A win is recorded when you reach the
+morning's last page. It earns three stars at par or sooner, and two if it's later.
+
+**A hint costs stars for good.** Once one has changed your machine, every later win on that hand
+earns one star, even after an undo or a restart. Stars that you'd already won stay, and his smile is
+free.
+
+For each hand, the diary keeps the machine as you left it, the hints you took and your best: the win
+with the most stars, and then the earliest minute. Each change is saved as it's made, but undo's
+steps aren't.
+
+If the diary can't be read, is damaged or isn't a diary, or another running game has it, the game
+says so, leaves the file alone and exits with 1. If it can't be saved, you play on, the workshop
+warns you, and each change tries again.
 
 ## What's proved
 Gadgets and mornings:
@@ -72,8 +93,20 @@ Machines:
 - Any such machine, and so the dealer's, can be built from an empty house by laying, shifting and
   tying its cards. That the keys make those moves is only tested.
 - If the machine would win, a hint changes nothing but the bottom line's message: not the machine,
-  the picked card or what undo brings back. What a hint does to any other machine is only tested.
+  the picked card or what undo brings back. How a hint changes any other machine is only tested.
 - The morning that's being watched is that of the machine in the house, on the day's job.
+
+The diary, while a game is running:
+- After any move, hint or undo, it has the hand in play and the machine that's in the house.
+- No move changes another hand's machine, best or hints.
+- A hand's best gives way only to a win with more stars, or with as many and an earlier minute.
+- A best's machine is made from that hand, and wins it in the best's minute. For a best that came
+  from a file, that's because it's checked each time that it's looked up.
+- A hint is counted just when it changes the machine, and no move takes one back. After one, no new
+  win or best on that hand has more than one star.
+- A recorded win earns one star after a hint, and otherwise three at par or sooner, or else two. It
+  becomes the best just when it's better. That the last page records it, and that par is the
+  dealer's minute, are only tested.
 
 Reports:
 - A step's headline begins with that gadget's minute and name.
@@ -107,6 +140,15 @@ machines that are some random moves away from the dealer's. That covers:
 On drawn games, tests also check that laying, tying and hints leave no text cut off, and that each
 screen takes the keys that it offers.
 
+A plain history of every win and hint is compared with the diary, over random keys on two hands.
+
+All that concerns the diary's file is only tested:
+- on a simulated disk: damage, the lock, a full disk, and a failure or a power cut at each step of a
+  save
+- on a simulated machine: the options, restarts, kills, and games that run side by side
+- on the built program: a diary of 1,000 hands, a second game and a kill
+
 Other tests cover that the dealer finds a hand at all, that its machine can be typed in, wins and
 washes him before any garment goes on, that a card's words match its needs and changes, hints, undo,
-the line that's printed on quitting, the drawing of the sleeper, the other screens and the keys.
+v, the diary's page, the line that's printed on quitting, the drawing of the sleeper, the other
+screens and the keys.
