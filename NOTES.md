@@ -1,9 +1,8 @@
 # Notes
 
 ## Open questions
-1. If a game can't save, and then finds another diary at its file's name, as when a disk is plugged
-   back in, should it merge the two? For now it leaves that file alone, and goes on saying that the
-   diary isn't being saved, since writing over it could lose a best or a hint.
+1. Should a win that needs the lie-in earn stars? For now it earns none, and is never a best. In the
+   next game without `--lie-in`, such a best would either vanish or not win, and rule 10 forbids both.
 
 ## Rules that must always hold
 1. Every hand that I'm dealt can get him out of the door in time.
@@ -20,6 +19,9 @@
 10. A hand's best never gets worse, and its machine really wins that hand in the minute shown.
 11. No win after a hint on that hand earns more than one star.
 12. Playing one hand never changes another's machine, best or hints.
+13. With `--lie-in`, each hand's time limit is exactly ten minutes later, and its cards and par are
+    the same.
+14. A machine that wins without `--lie-in` also wins with it, in the same minute.
 
 ## Other rules
 - The clock stands in the Bedroom and pulls its strings at 7:00.
@@ -40,8 +42,12 @@
   condition has never held, and no card in the hand has it among its changes.
 - A gadget that "comes too late" is given the minute on its shelf, even if the morning ends sooner.
 - Misfires and unplayed cards don't spoil a win, so a spare gadget can serve as a timer.
-- The time allowed is that of the dealer's machine plus 18, 10, 7, 4 or 2 minutes, from Monday to
-  Friday. A quicker machine may exist.
+- The usual time allowed is that of the dealer's machine plus 18, 10, 7, 4 or 2 minutes, from Monday
+  to Friday. A quicker machine may exist.
+- Stars and bests go by the usual limit, even in a lie-in. A later win still works and leads on to
+  the next day, and its last page says that it earns no stars, and by when he must be out for some.
+- In a lie-in, the title on the roof says so, both in the workshop and while the morning runs.
+- A hint goes by this game's limit. So without `--lie-in`, a machine that needs one gets a real hint.
 - Monday is for learning, so it has only the plainest gadgets, which make four different hands.
 - If the machine would win as it stands, even with misfires, idle gadgets or spare cards, a hint only
   says that he smiles. It keeps the picked card, and adds no step to undo. Any other machine, even
@@ -62,6 +68,9 @@
 - If saving fails, as it does for a read-only diary, or there's no home folder, play goes on, and the
   workshop says so and why. Each later change tries again with everything unsaved, and so does
   quitting. The game makes no folders. With `--no-diary` there's no warning.
+- A game that finds another diary in its file's place leaves that file alone, and goes on warning. It
+  never merges the two. It does save over a diary in which no hand was ever begun, or one that's just
+  what it last saved.
 - A diary that's deleted during play is written again, in full, at the next change.
 - A killed game or a closed terminal loses at most the last key's change, and never stops the next
   game opening.
