@@ -3,9 +3,11 @@ import ./cards { Card }
 import ./dealer { Day, Deal, Week }
 import ./diary { Diary, Entry, Verdict }
 import ./machine { Direction, Machine, Refusal, Trigger }
-import ./morning { Morning }
+import ./morning { Job, Morning }
 import ./timetable { cues_of, is_timetable_of }
 import ./world { Place }
+
+const lie_in_minutes = 10
 
 pub type Mode =
   | building
@@ -35,6 +37,7 @@ pub type App {
   pub readonly deal: Deal,
   pub readonly built: Machine,
   pub readonly diary: Diary,
+  pub readonly is_lie_in: Bool,
   pub readonly selected: Size = 0,
   pub readonly mode: Mode = :building,
   // Why the last key did nothing, or what else it did.
@@ -59,15 +62,26 @@ pub type App {
 
   // The morning that's shown is that of the machine in the house, on this day's job.
   claim if @mode is :watching(replay) {
-    replay.morning == Morning.new(@built, @deal.job) and replay.page <= replay.last_page()
+    replay.morning == Morning.new(@built, @job()) and replay.page <= replay.last_page()
   }
 
   claim if @mode is :watching(replay) { is_timetable_of(@built, replay.morning.cues) }
 
-pub fn App.new(week: Week, day: Day, take kept: Diary = Diary.new()) -> App {
+pub fn App.new(
+  week: Week,
+  day: Day,
+  take kept: Diary = Diary.new(),
+  is_lie_in: Bool = false,
+) -> App {
   deal = Deal.new(week, day)
   kept.come_to(deal.date())
-  App { built: kept.machine_for(deal), deal, diary: kept }
+  App { built: kept.machine_for(deal), deal, diary: kept, is_lie_in }
+}
+
+// What this game's mornings are run on. The diary goes by the deal's own job, so that a best wins
+// in any game.
+pub fn App.job(self) -> Job {
+  if @is_lie_in { @deal.job.extended_by(lie_in_minutes) } else { @deal.job }
 }
 
 pub fn App.card(self) -> Card { @deal.hand[@selected] }
@@ -127,7 +141,7 @@ pub fn App.shift(edit self, direction: Direction) {
 }
 
 pub fn App.start_morning(edit self) {
-  @mode = :watching(Replay { morning: Morning.new(@built, @deal.job) })
+  @mode = :watching(Replay { morning: Morning.new(@built, @job()) })
 }
 
 // Does nothing if the morning has no such page.
@@ -149,13 +163,13 @@ pub fn App.turn_to(edit self, page: Int) {
 
 // A machine that already wins is left alone, and that doesn't count as a hint.
 pub fn App.take_hint(edit self) {
-  claim if Morning.new(old @built, old @deal.job).ending(old @deal.job) is :success {
+  claim if Morning.new(old @built, (old self).job()).ending((old self).job()) is :success {
     identical(self, App { ..old self, notice: "He smiles in his sleep. Press Space to run it." })
   }
 
   claim @entry().hints == (old self).entry().hints + if @built == old @built { 0 } else { 1 }
 
-  if Morning.new(@built, @deal.job).ending(@deal.job) is :success {
+  if Morning.new(@built, @job()).ending(@job()) is :success {
     @notice = "He smiles in his sleep. Press Space to run it."
     return
   }
@@ -242,6 +256,7 @@ fn App.resume(edit self, take deal: Deal) {
     built: @diary.machine_for(deal),
     deal,
     diary: @diary,
+    is_lie_in: @is_lie_in,
     why_unsaved: @why_unsaved,
     past: replace(edit @past, []),
   }

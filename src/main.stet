@@ -1,4 +1,4 @@
-// getting-up [--week N] [--day DAY] [--diary FILE | --no-diary]
+// getting-up [--week N] [--day DAY] [--diary FILE | --no-diary] [--lie-in]
 //
 // The Getting Up Machine, a contraption card puzzle for the terminal.
 import cli
@@ -19,6 +19,7 @@ data Options {
   day: Day?,         // the day to start on
   diary: cli.File?,  // keep the diary in FILE, and not in ~/.getting-up-diary
   no_diary: Bool,    // keep the diary only until you quit
+  lie_in: Bool,      // let him sleep ten minutes longer on every hand
 } where diary is none or not no_diary, "--diary and --no-diary can't both be given"
 
 Options is cli.Cli { week as "--week N", day as "--day", diary as "--diary FILE" }
@@ -86,7 +87,7 @@ pub fn main() -> u8 {
   }
 
   date = opening_date(options, file.saved.last_played)
-  var app = App.new(date.week, date.day, file.saved)
+  var app = App.new(date.week, date.day, file.saved, is_lie_in: options.lie_in)
   if diary_path is none and not options.no_diary { app.set_why_unsaved("there's no home folder") }
   app.open_rules()
   ending = with Saving = Desk.new(file) {

@@ -105,3 +105,16 @@ test "a bad option prints nothing on standard output" {
 
   expect main() == 2 and Stdout.out.is_empty()
 }
+
+test "--lie-in goes with the other options, and isn't in the line at quitting" {
+  run_as_written()
+  (shown, options) = play_and_quit("--lie-in --no-diary --week 1 --day friday", "\r")
+  expect shown.contains("(lie-in)") and shown.contains("Out by 7:25")
+  expect options == "--week 1 --day friday"
+}
+
+test "--lie-in takes no value" {
+  run_as_written()
+  Env.arguments = each("--lie-in=5", "--lie-in=false", "--lie-in 5").words().map(word => copy word)
+  expect main() == 2 and Stdout.out.is_empty()
+}

@@ -6,6 +6,10 @@ import ./world { Condition, Fact, World, dawn }
 // What a day asks for. He wakes by himself once `last_minute` is over.
 pub data Job { wants: List<Fact>, last_minute: Int }
 
+pub fn Job.extended_by(self, minutes: Size) -> Job {
+  Job { ..self, last_minute: @last_minute + minutes }
+}
+
 pub fn Job.goals(self) -> List<Condition> {
   claim every goal: Condition { result.has(goal) == @asks_for(goal) }
 

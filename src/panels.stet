@@ -9,7 +9,8 @@ import ./timetable { cues_of }
 // The house, with the day's goals and the order of firing below it.
 pub fn stage(state: App, scene: Scene) {
   deal = state.deal
-  title = "The Getting Up Machine - {deal.day.title}, week {deal.week}"
+  var title = "The Getting Up Machine - {deal.day.title}, week {deal.week}"
+  if state.is_lie_in { title.add(" (lie-in)") }
   ui.canvas(height: :fixed(house.rows), (edit frame) => {
     house.draw(edit frame, title, deal.hand, state.built, scene)
   })
@@ -19,7 +20,7 @@ pub fn stage(state: App, scene: Scene) {
 }
 
 pub fn goal_line(state: App) {
-  job = state.deal.job
+  job = state.job()
   ui.styled_text(
     [
       run(" Out by {time_of_day(job.last_minute)}", styles.strong),

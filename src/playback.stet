@@ -49,8 +49,8 @@ fn scene_of(state: App, replay: Replay) -> Scene {
     return Scene { now, minute: cue.minute, results, spotlight: cue.card }
   }
 
-  if morning.ending(state.deal.job) is :overslept { now.bring_about(:yes(:awake)) }
-  Scene { now, minute: morning.end_minute(state.deal.job), results }
+  if morning.ending(state.job()) is :overslept { now.bring_about(:yes(:awake)) }
+  Scene { now, minute: morning.end_minute(state.job()), results }
 }
 
 fn report_of(state: App, replay: Replay) -> Report {
@@ -61,7 +61,7 @@ fn report_of(state: App, replay: Replay) -> Report {
   } else if replay.page < replay.last_page() {
     report.of_step(replay.morning, state.built, state.deal.hand, replay.page - 1)
   } else {
-    report.of_ending(replay.morning, state.built, state.deal.hand, state.deal.job)
+    report.of_ending(replay.morning, state.built, state.deal.hand, state.job())
   }
 }
 
@@ -103,7 +103,7 @@ fn show_facts(now: World) {
 
 fn keys(edit state: App, replay: Replay) {
   is_over = replay.page == replay.last_page()
-  if is_over and replay.morning.ending(state.deal.job) is :success {
+  if is_over and replay.morning.ending(state.job()) is :success {
     panels.key_line(state, [
       ("Enter", "next day"),
       ("←", "back"),

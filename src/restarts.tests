@@ -208,3 +208,46 @@ test "with no home folder, play goes on unsaved" with scenarios {
     expect shown.contains(warning) and shown.contains(bed)
   })
 }
+
+test "a lie-in uses the usual diary, and lasts for one game" with scenarios {
+  at_home(() => {
+    quit(play("--week 1", "a10"))
+    game = play("--lie-in")
+    for text in ["Monday, week 1 (lie-in)", bed, "Out by 7:36"] {
+      expect screen(game).contains(text)
+    }
+
+    ending = press(game, "b10g2bc20f20h3fd3gi4de4d \r")
+    expect ending.contains("7:06 He strolls off") and ending.contains("★★★ 3 stars")
+    quit(game)
+    expect game.terminal_output()
+      .trim()
+      .ends_with("To deal this hand again, run with: --week 1 --day monday")
+
+    usual = screen(play(""))
+    for text in ["Out by 7:26", bed, "e Revolving Door  ←d 7:06", "best ★★★ at 7:06"] {
+      expect usual.contains(text)
+    }
+
+    expect not usual.contains("lie-in")
+  })
+}
+
+test "the workshop has room for a lie-in and the diary's warning at once" with scenarios {
+  at_home(() => {
+    shown = screen(play("--lie-in --week 1 --day friday --diary nowhere/diary", "a10"))
+    expect shown.contains(
+      "Out by 7:25  washed, trousers on, shirt on, boots on, fed, dry, unbuttered"
+    )
+    expect shown.contains("Par 7:13") and shown.contains("Friday, week 1 (lie-in)")
+    expect shown.contains("{warning}: no such file or folder.") and not shown.contains("…")
+  })
+}
+
+test "--help tells of --lie-in" with scenarios {
+  at_home(() => {
+    help = scenarios.run_command("--help")
+    expect help.exit_code == 0
+    expect help.stdout.contains("--lie-in      let him sleep ten minutes longer")
+  })
+}

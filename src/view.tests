@@ -403,3 +403,71 @@ test "the diary agrees with a plain history of two hands" (acts: Acts) {
     }
   }
 }
+
+fn lie_in(week: u32, day: Day) -> App { App.new(week, day, is_lie_in: true) }
+
+// On Friday of week 1, these have the Revolving Door due at 7:25 and 7:26.
+const just = "b10i10a1ih2io2hf1oj2oc2fk3cl3ke3ld3em4dn4dp4ng4p"
+const over = "i10b1ih2ba1hf1ao2fj2oc2jl3ck3cd3lm4ln4lp4mg4p"
+
+test "a lie-in gives each day ten more minutes, with its usual cards and par" {
+  var state = lie_in(1, :monday), usual = App.new(1, :monday)
+  for (limit, par) in [
+    ("7:36", "7:08"),
+    ("7:29", "7:09"),
+    ("7:30", "7:13"),
+    ("7:24", "7:10"),
+    ("7:25", "7:13"),
+  ] {
+    shown = type_into(edit state, "")
+    expect shown.contains("(lie-in)") and shown.contains("Out by {limit}")
+    expect shown.contains("Par {par}") and state.deal == usual.deal
+    expect type_into(edit state, "\t").contains("Out by {limit}")
+    _ = type_into(edit state, "\ts")
+    usual.next_day()
+  }
+}
+
+test "a lie-in outlasts a redeal, an undo and the diary's page" {
+  var state = lie_in(1, :friday)
+  expect type_into(edit state, "r").contains("Out by 7:23")
+  expect type_into(edit state, "u").contains("Out by 7:25")
+  thursday = type_into(edit state, "y{up}\r")
+  expect thursday.contains("Thursday, week 1 (lie-in)") and thursday.contains("Out by 7:24")
+}
+
+test "a machine that gets him out in a lie-in's last minute draws a smile, and works" {
+  var state = lie_in(1, :friday)
+  _ = type_into(edit state, just)
+  before = state
+  expect type_into(edit state, "w").contains(smile)
+  expect state.built == before.built and state.diary == before.diary
+  expect type_into(edit state, " \r")
+    .contains("7:25 He strolls off to work, dressed and fast asleep. It works!")
+  next = type_into(edit state, "\r")
+  expect next.contains("Monday, week 2") and next.contains("Out by 7:36")
+}
+
+test "he wakes by himself in the minute after a lie-in" {
+  var state = lie_in(1, :friday)
+  ending = type_into(edit state, "{over} \r")
+  expect ending.contains("7:26 Time is up. He wakes by himself, in the Hall.")
+  expect ending.contains("Missing: him in the street. The Revolving Door comes too late, at 7:26.")
+  expect ending.count("Missing") == 1
+}
+
+test "without a lie-in, nothing speaks of one, and he wakes at the usual time" {
+  var state = App.new(1, :friday)
+  for keys in ["?", "\r", just, " ", "\r"] {
+    expect not type_into(edit state, keys).lower_ascii().contains("lie-in")
+  }
+
+  expect type_into(edit state, "").contains("7:16 Time is up. He wakes by himself, in the Kitchen.")
+}
+
+test "the longest title and goals fit in a lie-in" {
+  var state = lie_in(u32.max_value(), :wednesday)
+  shown = type_into(edit state, "")
+  expect shown.contains("█ The Getting Up Machine - Wednesday, week 4294967295 (lie-in) █")
+  expect shown.contains("trousers on, shirt on, boots on, hat on, had tea, dry, unbuttered")
+}
