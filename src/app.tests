@@ -1,4 +1,4 @@
-import ./games { games }
+import ./games { expected_job, games }
 import ./model { Model }
 import ./morning { Job }
 
@@ -24,7 +24,7 @@ test "hints turn any machine into one that wins" (day: Day, moves: List<(u8, Pla
 fn check_hint(game: App) {
   var hinted = copy game
   hinted.take_hint()
-  if Model.new(game.built, game.deal.job).unmet_goals.is_empty() {
+  if Model.new(game.built, expected_job(game)).unmet_goals.is_empty() {
     expect hinted == App { ..game, notice: "He smiles in his sleep. Press Space to run it." }
   } else {
     expect hinted.notice.starts_with("He mumbles") and hinted.built != game.built
@@ -35,7 +35,7 @@ fn check_hint(game: App) {
 
 test "a hint changes a machine just when it wouldn't win" (week: Week, day: Day) {
   set_time_limit(120s)
-  for game in games(week, day, 30) { check_hint(game) }
+  for game in games(week, day, 30, is_lie_in: each(false, true)) { check_hint(game) }
 }
 
 test "a spare card that's idle or misfires doesn't draw a hint" {

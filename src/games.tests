@@ -4,10 +4,11 @@ import random { Rng }
 import ./app { App }
 import ./dealer { Day, Week }
 import ./machine { Trigger }
+import ./morning { Job }
 
 // Builds the dealer's machine, and returns the game as it stands then and after each of some moves.
-pub fn games(week: Week, day: Day, move_count: Size) -> List<App> {
-  var state = App.new(week, day), rng = random.new(week)
+pub fn games(week: Week, day: Day, move_count: Size, is_lie_in: Bool = false) -> List<App> {
+  var state = App.new(week, day, is_lie_in: is_lie_in), rng = random.new(week)
   for _ in 0..state.deal.hand.size { state.take_hint() }
 
   var seen: List<App> = [state]
@@ -19,6 +20,12 @@ pub fn games(week: Week, day: Day, move_count: Size) -> List<App> {
   }
 
   seen
+}
+
+// The job for the model to run, worked out apart from App.job.
+pub fn expected_job(game: App) -> Job {
+  usual = game.deal.job
+  Job { ..usual, last_minute: usual.last_minute + if game.is_lie_in { 10 } else { 0 } }
 }
 
 fn tinker(edit state: App, edit rng: Rng) {

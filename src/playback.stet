@@ -27,7 +27,12 @@ pub fn show(edit state: App, replay: Replay) {
       // Each page has a name of its own, so that it opens at the top.
       ui.scroll("page {replay.page}", () => {
         show_report(report_of(state, replay))
-        if is_over and replay.verdict is some(verdict) { show_verdict(verdict, state.deal.par()) }
+        if is_over and replay.morning.ending(state.job()) is :success {
+          match replay.verdict {
+            some(verdict) => show_verdict(verdict, state.deal.par())
+            none => show_why_no_stars(state.deal.job.last_minute)
+          }
+        }
       })
     })
 
@@ -92,6 +97,14 @@ fn show_verdict(verdict: Verdict, par: Int) {
 
   news = if verdict.is_new_best { "A new best!" } else { "Your best still stands." }
   ui.label(" {stars}, {pace}. {news}", style: styles.warm)
+}
+
+fn show_why_no_stars(usual_limit: Int) {
+  time = styles.time_of_day(usual_limit)
+  ui.label(
+    " No stars, since he needed the lie-in. For stars, get him out by {time}.",
+    style: styles.warm,
+  )
 }
 
 fn show_facts(now: World) {

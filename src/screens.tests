@@ -4,7 +4,7 @@ import extra/tui { Key }
 import ./app { App }
 import ./cards { Card }
 import ./dealer { Day, Week }
-import ./games { games }
+import ./games { expected_job, games }
 import ./machine { Gadget }
 import ./model { Model, State, clock }
 import ./morning { Morning }
@@ -73,7 +73,7 @@ fn shelf_label(game: App, model: Model, gadget: Gadget, fired: Size) -> Text {
 
 // Checks the house and the two lines below it, once `fired` gadgets have fired.
 fn check_stage(screen: Screen, game: App, model: Model, fired: Size, minute: Int) {
-  job = game.deal.job
+  job = expected_job(game)
   wants = game.deal.day.wants.map(want => want.if_true).join(", ")
   expect screen.at(0, goal_row, 80) == "Out by {clock(job.last_minute)}  {wants}, dry, unbuttered"
   expect squeezed(screen.rows[order_row]) == "Order {order_line(game, model)}"
@@ -112,6 +112,11 @@ fn facts_text(now: State) -> Text {
 // What a win adds to the last page. These games began with hints, and have never been run.
 fn verdict_words(game: App, model: Model) -> Text {
   if not model.unmet_goals.is_empty() { return "" }
+  usual_limit = game.deal.job.last_minute
+  if model.end_minute > usual_limit {
+    return " No stars, since he needed the lie-in. For stars, get him out by {clock(usual_limit)}."
+  }
+
   pace = match model.end_minute - Model.new(game.deal.solution, game.deal.job).end_minute {
     0 => "at par"
     1 => "1 minute over par"
@@ -124,7 +129,7 @@ fn verdict_words(game: App, model: Model) -> Text {
 }
 
 fn check_screens(take game: App) {
-  (built, hand, job) = (game.built, game.deal.hand, game.deal.job)
+  (built, hand, job) = (game.built, game.deal.hand, expected_job(game))
   (morning, model) = (Morning.new(built, job), Model.new(built, job))
   var session = ui.Session.new((80, 24))
   check_stage(press(edit session, edit game, ""), game, model, 0, 0)
@@ -155,10 +160,36 @@ test "each page shows the true order, times, ticks and report" (week: Week, day:
   for game in games(week, day, 8) { check_screens(game) }
 }
 
-// The screens put an ellipsis where text has no room.
-test "whatever key is pressed, nothing is cut off" (week: Week, day: Day, pick: u8) {
+test "so does each page of a lie-in" (week: Week, day: Day) {
   set_time_limit(120s)
-  game = games(week, day, 6)[6]
+  for game in games(week, day, 8, is_lie_in: true) { check_screens(game) }
+}
+
+test "in a lie-in, the usual last minute earns stars, and the next doesn't" {
+  set_time_limit(120s)
+  minutes_late = each(0, 1)
+  for week in 0..100 {
+    for game in games(u32(week), :friday, 30, is_lie_in: true) {
+      model = Model.new(game.built, expected_job(game))
+      if model.unmet_goals.is_empty()
+          and model.end_minute == game.deal.job.last_minute + minutes_late {
+        return check_screens(game)
+      }
+    }
+  }
+
+  panic("no game was won in that minute")
+}
+
+// The screens put an ellipsis where text has no room.
+test "whatever key is pressed, nothing is cut off" (
+  week: Week,
+  day: Day,
+  pick: u8,
+  is_lie_in: Bool,
+) {
+  set_time_limit(120s)
+  game = games(week, day, 6, is_lie_in)[6]
   card = letter(game, game.deal.hand[pick % game.deal.hand.size])
   for opening in [card, "{card}t"] {
     for key in "01234abcdefghijklmnoptuvwxy?\t ".chars {

@@ -367,6 +367,7 @@ table Act    | keys: Str {
   monday     | "y\x1b[A\r"
   tuesday    | "y\x1b[A\x1b[B\r"
   restart    | ""
+  sleep_late | ""  // a restart with --lie-in
 }
 
 // A plain diary's page, which keeps every win.
@@ -379,12 +380,15 @@ test "the diary agrees with a plain history of two hands" (acts: Acts) {
   deals = [Deal.new(1, :monday), Deal.new(1, :tuesday)]
   var state = App.new(1, :monday), histories = [History {}, History {}]
   for act in [Act.lay_slow] + acts {
-    if act is :restart { state = App.new(1, state.deal.day, state.diary) }
+    if act is :restart | :sleep_late {
+      state = App.new(1, state.deal.day, state.diary, is_lie_in: act is :sleep_late)
+    }
+
     _ = type_into(edit state, act.keys + escape)
 
     deal = state.deal
     edit history = histories[Int(deal.day)]
-    if act is :monday | :tuesday | :restart { expect state.built == history.built }
+    if act is :monday | :tuesday | :restart | :sleep_late { expect state.built == history.built }
     if act is :hint and state.built != history.built { history.hints += 1 }
     history.built = state.built
 
@@ -470,4 +474,23 @@ test "the longest title and goals fit in a lie-in" {
   shown = type_into(edit state, "")
   expect shown.contains("█ The Getting Up Machine - Wednesday, week 4294967295 (lie-in) █")
   expect shown.contains("trousers on, shirt on, boots on, hat on, had tea, dry, unbuttered")
+}
+
+test "a win that needs the lie-in says why it has no stars, and leaves the diary alone" {
+  var state = lie_in(1, :friday)
+  if each(true, false) {
+    expect verdict_after(edit state, "w".repeat(16)).ends_with("A new best!")
+    _ = type_into(edit state, "u".repeat(16))
+  }
+
+  _ = type_into(edit state, just)
+  before = state.diary
+  expect verdict_after(edit state, "")
+    == "No stars, since he needed the lie-in. For stars, get him out by 7:15."
+  expect state.diary == before
+  expect not type_into(edit state, " \r{left}").contains("stars")
+
+  var usual = App.new(1, :friday, state.diary)
+  expect usual.entry() == state.entry()
+  expect type_into(edit usual, " \r").contains("7:16 Time is up.")
 }
