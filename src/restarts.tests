@@ -188,6 +188,23 @@ test "once a missing folder is made, the next change saves everything" with scen
   })
 }
 
+test "a game that finds another diary in its place leaves it alone, and goes on warning"
+    with scenarios {
+  at_home(() => {
+    quit(play("--week 2", "a10"))
+    other = read_file(home_diary) else panic("it was saved")
+    game = play("--week 1 --diary later/diary", "a10")
+    write_file("later/diary", other)
+    for keys in ["b10", "r"] {
+      expect press(game, keys).contains("{warning}: another diary has taken its place.")
+    }
+
+    expect screen(game).contains("Monday, week 2") and not screen(game).contains(bed)
+    quit(game)
+    expect read_file("later/diary") == other
+  })
+}
+
 test "the warning stays from hand to hand, and quitting tries once more" with scenarios {
   at_home(() => {
     game = play("--week 1")
