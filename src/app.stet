@@ -3,7 +3,7 @@ import ./cards { Card }
 import ./dealer { Day, Deal, Week }
 import ./diary { Diary, Entry, Verdict }
 import ./machine { Direction, Machine, Refusal, Trigger }
-import ./morning { Job, Morning }
+import ./morning { Job, Morning, more_time_adds_only_later_wins }
 import ./timetable { cues_of, is_timetable_of }
 import ./world { Place }
 
@@ -38,6 +38,8 @@ pub type App {
   pub readonly built: Machine,
   pub readonly diary: Diary,
   pub readonly is_lie_in: Bool,
+  // What mornings are run on. The diary goes by the deal's job, so that a best wins in any game.
+  pub readonly job: Job,
   pub readonly selected: Size = 0,
   pub readonly mode: Mode = :building,
   // Why the last key did nothing, or what else it did.
@@ -60,9 +62,14 @@ pub type App {
     (old @diary).entry(old @deal).may_become(@diary.entry(old @deal))
   }
 
+  // A lie-in adds just ten minutes to the day's job, and lasts for the whole game.
+  claim @job.wants == @deal.job.wants
+  claim @job.last_minute == @deal.job.last_minute + if @is_lie_in { 10 } else { 0 }
+  claim every pub method { @is_lie_in == old @is_lie_in }
+
   // The morning that's shown is that of the machine in the house, on this day's job.
   claim if @mode is :watching(replay) {
-    replay.morning == Morning.new(@built, @job()) and replay.page <= replay.last_page()
+    replay.morning == Morning.new(@built, @job) and replay.page <= replay.last_page()
   }
 
   claim if @mode is :watching(replay) { is_timetable_of(@built, replay.morning.cues) }
@@ -73,15 +80,24 @@ pub fn App.new(
   take kept: Diary = Diary.new(),
   is_lie_in: Bool = false,
 ) -> App {
+  claim result.is_lie_in == is_lie_in
+
   deal = Deal.new(week, day)
   kept.come_to(deal.date())
-  App { built: kept.machine_for(deal), deal, diary: kept, is_lie_in }
+  App { built: kept.machine_for(deal), job: job_for(deal, is_lie_in), deal, diary: kept, is_lie_in }
 }
 
-// What this game's mornings are run on. The diary goes by the deal's own job, so that a best wins
-// in any game.
-pub fn App.job(self) -> Job {
-  if @is_lie_in { @deal.job.extended_by(lie_in_minutes) } else { @deal.job }
+fn job_for(deal: Deal, is_lie_in: Bool) -> Job {
+  if is_lie_in { deal.job.extended_by(lie_in_minutes) } else { deal.job }
+}
+
+pub proof fn lie_in_keeps_every_win(state: App, built: Machine) {
+  spec morning = Morning.new(built, state.job)
+  claim if state.deal.winning_minute(built) is some(minute) {
+    morning.ending(state.job) is :success and morning.end_minute(state.job) == minute
+  }
+
+  more_time_adds_only_later_wins(built, state.deal.job, state.job)
 }
 
 pub fn App.card(self) -> Card { @deal.hand[@selected] }
@@ -141,7 +157,7 @@ pub fn App.shift(edit self, direction: Direction) {
 }
 
 pub fn App.start_morning(edit self) {
-  @mode = :watching(Replay { morning: Morning.new(@built, @job()) })
+  @mode = :watching(Replay { morning: Morning.new(@built, @job) })
 }
 
 // Does nothing if the morning has no such page.
@@ -163,13 +179,13 @@ pub fn App.turn_to(edit self, page: Int) {
 
 // A machine that already wins is left alone, and that doesn't count as a hint.
 pub fn App.take_hint(edit self) {
-  claim if Morning.new(old @built, (old self).job()).ending((old self).job()) is :success {
+  claim if Morning.new(old @built, old @job).ending(old @job) is :success {
     identical(self, App { ..old self, notice: "He smiles in his sleep. Press Space to run it." })
   }
 
   claim @entry().hints == (old self).entry().hints + if @built == old @built { 0 } else { 1 }
 
-  if Morning.new(@built, @job()).ending(@job()) is :success {
+  if Morning.new(@built, @job).ending(@job) is :success {
     @notice = "He smiles in his sleep. Press Space to run it."
     return
   }
@@ -254,6 +270,7 @@ fn App.resume(edit self, take deal: Deal) {
   @diary.come_to(deal.date())
   self = App {
     built: @diary.machine_for(deal),
+    job: job_for(deal, @is_lie_in),
     deal,
     diary: @diary,
     is_lie_in: @is_lie_in,

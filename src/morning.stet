@@ -1,4 +1,6 @@
 // Runs a machine against the sleeper, and judges the result.
+part proofs/morning
+
 import ./machine { Machine }
 import ./timetable { Cue, cues_of, has_no_repeats, is_in_order }
 import ./world { Condition, Fact, World, dawn }

@@ -20,7 +20,7 @@ pub fn stage(state: App, scene: Scene) {
 }
 
 pub fn goal_line(state: App) {
-  job = state.job()
+  job = state.job
   ui.styled_text(
     [
       run(" Out by {time_of_day(job.last_minute)}", styles.strong),

@@ -27,7 +27,7 @@ pub fn show(edit state: App, replay: Replay) {
       // Each page has a name of its own, so that it opens at the top.
       ui.scroll("page {replay.page}", () => {
         show_report(report_of(state, replay))
-        if is_over and replay.morning.ending(state.job()) is :success {
+        if is_over and replay.morning.ending(state.job) is :success {
           match replay.verdict {
             some(verdict) => show_verdict(verdict, state.deal.par())
             none => show_why_no_stars(state.deal.job.last_minute)
@@ -54,8 +54,8 @@ fn scene_of(state: App, replay: Replay) -> Scene {
     return Scene { now, minute: cue.minute, results, spotlight: cue.card }
   }
 
-  if morning.ending(state.job()) is :overslept { now.bring_about(:yes(:awake)) }
-  Scene { now, minute: morning.end_minute(state.job()), results }
+  if morning.ending(state.job) is :overslept { now.bring_about(:yes(:awake)) }
+  Scene { now, minute: morning.end_minute(state.job), results }
 }
 
 fn report_of(state: App, replay: Replay) -> Report {
@@ -66,7 +66,7 @@ fn report_of(state: App, replay: Replay) -> Report {
   } else if replay.page < replay.last_page() {
     report.of_step(replay.morning, state.built, state.deal.hand, replay.page - 1)
   } else {
-    report.of_ending(replay.morning, state.built, state.deal.hand, state.job())
+    report.of_ending(replay.morning, state.built, state.deal.hand, state.job)
   }
 }
 
@@ -116,7 +116,7 @@ fn show_facts(now: World) {
 
 fn keys(edit state: App, replay: Replay) {
   is_over = replay.page == replay.last_page()
-  if is_over and replay.morning.ending(state.job()) is :success {
+  if is_over and replay.morning.ending(state.job) is :success {
     panels.key_line(state, [
       ("Enter", "next day"),
       ("←", "back"),
