@@ -3,6 +3,9 @@
 ## Open questions
 1. Should a win that needs the lie-in earn stars? For now it earns none, and is never a best. In the
    next game without `--lie-in`, such a best would either vanish or not win, and rule 10 forbids both.
+2. Should a game also look for a diary that's copied into the very file that it has locked, as `cp`
+   does? It notices only a different file under that name, so its next save writes over such a copy.
+   Noticing would take a check of the file's contents before each save.
 
 ## Rules that must always hold
 1. Every hand that I'm dealt can get him out of the door in time.

@@ -25,6 +25,7 @@ It needs a terminal of at least 80 by 24.
     tmp/main --week 1 --day friday    # the same hand every time
     tmp/main --diary FILE             # another diary than ~/.getting-up-diary
     tmp/main --no-diary               # a diary that lasts only until you quit
+    tmp/main --lie-in                 # ten more minutes on every hand, until you quit
 
 When you quit, by q or Ctrl-C, it prints the options that deal the hand in play again.
 
@@ -73,6 +74,14 @@ If the diary can't be read, is damaged or isn't a diary, or another running game
 says so, leaves the file alone and exits with 1. If it can't be saved, you play on, the workshop
 warns you, and each change tries again.
 
+## A lie-in
+With `--lie-in`, he sleeps ten minutes longer on every hand, and the title on the roof says so. It
+goes with any other option, and the cards, the pars and your diary are the usual ones.
+
+Stars and bests still go by the usual limit, so that a best wins in any game. If he's out by then,
+the win counts as ever. If he needs the extra minutes, it still works and leads on to the next day,
+but it earns no stars. The diary keeps the machine, so you can come back and make it quicker.
+
 ## What's proved
 Gadgets and mornings:
 - A gadget whose needs are all met when it fires makes all of its card's changes, and no others.
@@ -94,7 +103,17 @@ Machines:
   tying its cards. That the keys make those moves is only tested.
 - If the machine would win, a hint changes nothing but the bottom line's message: not the machine,
   the picked card or what undo brings back. How a hint changes any other machine is only tested.
-- The morning that's being watched is that of the machine in the house, on the day's job.
+- The morning that's being watched is that of the machine in the house, on the day's job, with any
+  lie-in.
+
+A lie-in:
+- However you come to a hand, its limit is exactly ten minutes later than the dealer's, with the same
+  goals. Without a lie-in it's the dealer's. No move starts or ends a lie-in.
+- A machine that wins without a lie-in wins with one, in the same minute. Any other win in a lie-in
+  comes after the usual limit.
+- The diary's rules below judge a win by the usual limit, so one that needs the lie-in is never
+  recorded.
+- That `--lie-in` starts one, and that the cards and par stay the same, are only tested.
 
 The diary, while a game is running:
 - After any move, hint or undo, it has the hand in play and the machine that's in the house.
@@ -136,6 +155,7 @@ machines that are some random moves away from the dealer's. That covers:
 - on each page, the Order line, the clock, the day's goals, each shelf's trigger, time and tick, the
   Now panel, and the whole report, as it's scrolled through
 - that only a win leads on to the next day
+- the same pages in a lie-in, and which of its wins earn stars
 
 On drawn games, tests also check that laying, tying and hints leave no text cut off, and that each
 screen takes the keys that it offers.
@@ -145,7 +165,8 @@ A plain history of every win and hint is compared with the diary, over random ke
 All that concerns the diary's file is only tested:
 - on a simulated disk: damage, the lock, a full disk, and a failure or a power cut at each step of a
   save
-- on a simulated machine: the options, restarts, kills, and games that run side by side
+- on a simulated machine: the options, restarts, kills, games that run side by side, and another
+  diary in the file's place
 - on the built program: a diary of 1,000 hands, a second game and a kill
 
 Other tests cover that the dealer finds a hand at all, that its machine can be typed in, wins and
