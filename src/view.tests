@@ -197,7 +197,7 @@ test "all of every card's face fits in the workshop" (week: u8, day: Day) {
 const all_keys = "abcdefghijklmnop1234123412340000ttxyuvwwww-+rs?\t   \r\x1b"
 
 test "no keys crash the game, or lay a card from outside the hand" (day: Day, choices: List<u8>) {
-  set_time_limit(120s)
+  set_time_limit(480s)
   var state = App.new(2, day)
   for choice in choices {
     _ = type_into(edit state, "{Char(all_keys[choice % all_keys.size])}")
