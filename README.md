@@ -103,12 +103,12 @@ Machines:
   tying its cards. That the keys make those moves is only tested.
 - If the machine would win, a hint changes nothing but the bottom line's message: not the machine,
   the picked card or what undo brings back. How a hint changes any other machine is only tested.
-- The morning that's being watched is that of the machine in the house, on the day's job, with any
-  lie-in.
+- The morning that you watch is run on the machine in the house, with that day's goals and time
+  limit, including any lie-in.
 
 A lie-in:
-- However you come to a hand, its limit is exactly ten minutes later than the dealer's, with the same
-  goals. Without a lie-in it's the dealer's. No move starts or ends a lie-in.
+- However you come to a hand, its time limit is exactly ten minutes later than usual, and its goals
+  are the same. Without a lie-in, the limit is the usual one. No move starts or ends a lie-in.
 - A machine that wins without a lie-in wins with one, in the same minute. Any other win in a lie-in
   comes after the usual limit.
 - The diary's rules below judge a win by the usual limit, so one that needs the lie-in is never
@@ -117,12 +117,14 @@ A lie-in:
 
 The diary, while a game is running:
 - After any move, hint or undo, it has the hand in play and the machine that's in the house.
-- No move changes another hand's machine, best or hints.
+- No move changes the machine, best or hints of any hand but the one that you were playing. That
+  leaving a hand keeps its machine as it was is only tested.
 - A hand's best gives way only to a win with more stars, or with as many and an earlier minute.
 - A best's machine is made from that hand, and wins it in the best's minute. For a best that came
   from a file, that's because it's checked each time that it's looked up.
-- A hint is counted just when it changes the machine, and no move takes one back. After one, no new
-  win or best on that hand has more than one star.
+- Asking for a hint counts as one just when it changes the machine, and no move takes one back. After
+  one, no new win or best on that hand has more than one star. That no other move counts as a hint
+  is only tested.
 - A recorded win earns one star after a hint, and otherwise three at par or sooner, or else two. It
   becomes the best just when it's better. That the last page records it, and that par is the
   dealer's minute, are only tested.
@@ -131,18 +133,20 @@ Reports:
 - A step's headline begins with that gadget's minute and name.
 - A misfire's report names every need that was unmet. The last report names every goal that was
   missed, or if a gadget woke him, that he wasn't asleep.
-- Each condition that the trace of causes names was missing. The gadget that it blames is the last
-  that removed it, and the paragraph on it gives that gadget's name and minute. It blames none only
-  if the condition never held. Each misfire that it names is followed up, with all of that gadget's
-  unmet needs. That the report has just the trace's paragraphs is only tested.
-- When a trace finds that a gadget misfired, is late, hangs on a loose string or a loop, or is still
-  in the hand, that's so, and the missing condition is among that gadget's changes. When it finds no
-  mover in a room, there's none. When it finds that only a misfire could supply the condition,
-  that's so. When it finds no remover and no supplier, no card in the hand can bring the condition
-  about, even by misfiring. Putting these findings into words is only tested.
 
-The proofs take the cards' faces as given. They don't cover how a minute or a condition is spelled,
-or what's drawn on the screen, or rule out a panic in the dealer, a report or a screen.
+The causes that the game finds for a report:
+- Whatever it calls missing really was. It blames the gadget that last removed it, by name and
+  minute, and blames none only if the condition never held.
+- It follows up each misfire behind a cause, with all of that gadget's unmet needs.
+- When it finds that a gadget misfired, is late, hangs on a loose string or a loop, or is still in
+  your hand, that's so, and that gadget's card does supply what was missing.
+- It's right when it finds that no gadget in a room moves him on, that only a misfire could supply
+  something, or that no card in the hand could, even by misfiring.
+- That the report tells just these causes, in the right words, is only tested.
+
+The proofs take what's printed on the cards as given. They don't cover how a minute or a condition is
+spelled, or what's drawn on the screen. Nor do they rule out a crash anywhere but in working out the
+morning: in a deal, a move, a hint, a report, a screen or a save, for example.
 
 ## What's checked as it runs
 That a hand can be won is checked on every deal, by running the dealer's own machine. If that
