@@ -58,3 +58,52 @@ All of it was on the built program, through a terminal.
   terminal, and 60 kills amid saves to a diary of 1,000 hands, which opens in under 0.1 s.
 
 I didn't try a read-only diary, since I ran as root, or a real power cut.
+
+## 2027-01-07, second review, at 78ba3fa
+I looked where the review above didn't, and found one small bug, which loses no data. The code hasn't
+changed since then, so that review's two bugs stand, and matter more. Starts and QUICK are as above.
+
+### Bug 3: a linked diary whose folder is missing is said to be denied
+- **Input:** `mkdir u; ln -s u/D X`, as for a diary that's kept on another drive. Run
+  `tmp/main --week 1 --diary X`, and type `a10` and q. Run `mv u u2`, as if the drive were unplugged,
+  and start the same game again.
+- **Right answer:** "The diary isn't being saved: no such file or folder.", which is what
+  `--diary u/D` shows. NOTES.md says that if saving fails, "the workshop says so and why".
+- **What it did:** "The diary isn't being saved: access is denied.", though no permission is lacking.
+  That sends the player to look at permissions, and not for the drive. It says the same if the folder
+  goes during play. Saving does resume once the folder is there.
+
+### For the owner to decide
+4. **Should a read-only diary be warned of as the game opens?** It's told only after a change, so
+   question 1 above can arise with nothing going wrong during play. Type QUICK and q on Monday of
+   week 1, and `chmod 444` the diary. Start on it again, and press Space, Enter and q. It says
+   "3 stars… A new best!" and exits with 0, and never warns. The next game has no best.
+5. **Should the same cards always have the same par?** Monday of weeks 0, 1, 2 and 106 has the same
+   nine cards and goals, but pars of 7:10, 7:08, 7:08 and 7:06. So `a10b10f20d2ag3fh3fi3hc3he4i` earns
+   three stars in week 0, and two in week 1. Also, in 54 of 199 tries, r on a Monday dealt the cards
+   that I already had, with an empty house. NOTES.md tells of Monday's four hands, but not of this.
+6. **Should the diary show which weeks I've played?** A first game is in a random week, up to 9999.
+   Win in week 7311, and then follow README.md's `--week 1`. The stars are safe, but nothing in the
+   game says where. Unless I noted the week, finding them takes 7,310 presses of →.
+
+### What I tried, and found right
+All of it was on the built program, through a terminal.
+- **Changing my mind:** 10,000 random actions across hands matched a separate model of the house, undo,
+  hints, v, stars and the diary's page. About 200 of them were a quit or a kill, and then a restart
+  with or without `--lie-in`.
+- **Permissions:** a diary that's read-only from the start or from midway, one that's writable again,
+  one that's unreadable, and folders that can't be listed, written or entered.
+- **A bad disk:** errors injected into the writes, syncs, resize and lock of a save. A failed save was
+  warned of, left a whole diary, and was made good by the next. With no locks, the game won't open.
+- **Stopping during a save:** 125 signals, Ctrl-Cs and closed terminals amid a burst of saves, and
+  eight stops while each sync took 0.3 or 4 seconds. None panicked, and the eight lost nothing.
+- **The file's name changing during play:** 19 ways, such as moving it and linking back, pointing its
+  link at another diary, and putting a pipe or a loop of links in its place.
+- **The shell:** Ctrl-Z and then fg, bg, kill, a second game or a closed terminal. Also starting in the
+  background, ignored hangups, pipes in and out, and odd spellings of the options.
+- **Keys:** function, keypad, Ctrl and non-ASCII keys do nothing, and nor does pasted text. Alt-w counts
+  as w, and so takes a hint. With 20,000 steps to undo, a key takes under 3 ms.
+- **Other:** README.md's two examples, a diary from the build before the lie-in, and the hands of 4,000
+  weeks from all over the range.
+
+I didn't try a real power cut or a network drive.
