@@ -1,7 +1,9 @@
 // These tests run whole games on a simulated machine, one after another and side by side.
+import io
 import extra/tui
 import server/scenarios {
-  HostProcess, becomes_true, main_host, read_file, set_disk_fault, start_command, wait, write_file,
+  HostProcess, becomes_true, main_host, read_file, remove_file, set_disk_fault, start_command, wait,
+  write_file,
 }
 import ./main
 
@@ -266,5 +268,56 @@ test "--help tells of --lie-in" with scenarios {
     help = scenarios.run_command("--help")
     expect help.exit_code == 0
     expect help.stdout.contains("--lie-in      let him sleep ten minutes longer")
+  })
+}
+
+// Diary A has three stars on Monday of week 1.
+fn diary_a() -> Text {
+  quit(play("--week 1 --diary A", "{quick} \r"))
+  read_file("A") else panic("it was saved")
+}
+
+// Writes into the file that's there, as `cp` and `>` do.
+fn copy_into(path: Path, contents: Str) {
+  main_host().run_function(() => {
+    file = io.open_to_write(path, create: false)
+    file.resize(0)
+    file.add(contents)
+  })
+}
+
+test "a backup that's copied over the diary during play is left alone, with a warning"
+    with scenarios {
+  at_home(() => {
+    backup = diary_a()
+    game = play("--week 2 --diary X", "a10")
+    copy_into("X", backup)
+    expect press(game, "b10").contains("{warning}: another diary has taken its place.")
+    quit(game)
+    expect read_file("X") == backup
+    expect screen(play("--week 1 --diary X")).contains("best ★★★ at 7:06")
+  })
+}
+
+test "so is other text, and once that's removed, everything is saved" with scenarios {
+  at_home(() => {
+    game = play("--week 2 --diary Y", "a10")
+    copy_into("Y", "hello\n")
+    expect press(game, "b10").contains("{warning}: it isn't a diary.")
+    expect read_file("Y") == "hello\n"
+    remove_file("Y")
+    expect not press(game, "c20").contains(warning)
+    quit(game)
+    expect screen(play("--diary Y")).count("⌂") == 3
+  })
+}
+
+test "a copy of what the game last saved is saved over, with no warning" with scenarios {
+  at_home(() => {
+    game = play("--week 2 --diary Z", "a10")
+    copy_into("Z", read_file("Z") else panic("it was saved"))
+    expect not press(game, "b10").contains(warning)
+    quit(game)
+    expect screen(play("--diary Z")).count("⌂") == 2
   })
 }
