@@ -141,3 +141,75 @@ test "a power cut after a failed write or sync leaves the diary as it read" {
   check_broken_save(each(sample(0), sample(72)), each(0, 1), none)
   check_broken_save(sample(0), 0, each(0..10))
 }
+
+// What something else may put in the file. A backup is a diary that this game may once have saved.
+type Intruder =
+  | backup(Version)
+  | last_saved
+  | blank_diary
+  | words
+  | nothing
+  | half_a_diary
+  | last_saved_and_words
+
+type Version = Int where 0 <= it <= 2
+
+type Event =
+  | save(Version)
+  | failing_save(Version, step: u8)
+  | copied(Intruder)
+  | moved(Intruder)
+  | removed
+
+const versions = [small, sample(2), large]
+
+fn contents_of(intruder: Intruder, last_saved: Diary) -> List<u8> {
+  match intruder {
+    :backup(version) => encode(versions[version])
+    :last_saved => encode(last_saved)
+    :blank_diary => encode(Diary.new())
+    :words => concat(["hello\n"])
+    :nothing => []
+    :half_a_diary => copy encode(small)[..100]
+    :last_saved_and_words => concat([encode(last_saved), "hello\n"])
+  }
+}
+
+test "a save erases nothing that it didn't write, and is refused for nothing else" (
+  events: List<Event>,
+) {
+  set_time_limit(120s)
+  var file = DiaryFile.open("diary"), last_saved = Diary.new()
+  var theirs: List<u8>? = none
+  for event in events + [Event.save(0)] {
+    match event {
+      :save(version) if theirs is not none =>
+        expect file.save("diary", versions[version]) fails Unusable(_)
+      :save(version) => {
+        last_saved = versions[version]
+        file.save("diary", last_saved)
+        expect io.read("diary") == encode(last_saved)
+      }
+      :failing_save(version, step) => {
+        var kept = versions[version]
+        kept.count_hint(deal.date())
+        Fs.failing_changes = [step % 6]
+        file.save("diary", kept) catch _ {}
+        Fs.failing_changes = []
+        if file.saved == kept { last_saved = kept }
+      }
+      :copied(intruder) | :moved(intruder) => {
+        contents = contents_of(intruder, last_saved)
+        if event is :moved(_) { io.save("diary", contents) } else { Fs.files["diary"] = contents }
+        is_harmless = contents == encode(last_saved) or contents == encode(Diary.new())
+        theirs = if is_harmless { none } else { contents }
+      }
+      :removed => {
+        io.remove("diary")
+        theirs = none
+      }
+    }
+
+    if theirs is some(contents) { expect io.read("diary") == contents }
+  }
+}
