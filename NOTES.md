@@ -3,9 +3,6 @@
 ## Open questions
 1. Should a win that needs the lie-in earn stars? For now it earns none, and is never a best. In the
    next game without `--lie-in`, such a best would either vanish or not win, and rule 10 forbids both.
-2. Should a game also look for a diary that's copied into the very file that it has locked, as `cp`
-   does? It notices only a different file under that name, so its next save writes over such a copy.
-   Noticing would take a check of the file's contents before each save.
 
 ## Rules that must always hold
 1. Every hand that I'm dealt can get him out of the door in time.
@@ -25,6 +22,8 @@
 13. With `--lie-in`, each hand's time limit is exactly ten minutes later, and its cards and par are
     the same.
 14. A machine that wins without `--lie-in` also wins with it, in the same minute.
+15. The game never erases what something else put in the diary's file, within the limits that
+    README.md gives.
 
 ## Other rules
 - The clock stands in the Bedroom and pulls its strings at 7:00.
@@ -71,9 +70,10 @@
 - If saving fails, as it does for a read-only diary, or there's no home folder, play goes on, and the
   workshop says so and why. Each later change tries again with everything unsaved, and so does
   quitting. The game makes no folders. With `--no-diary` there's no warning.
-- A game that finds another diary in its file's place leaves that file alone, and goes on warning. It
-  never merges the two. It does save over a diary in which no hand was ever begun, or one that's just
-  what it last saved.
+- A game that finds another diary or other text in its file, whether copied or moved there, leaves
+  that file alone, lets another game open it, and goes on warning. It never merges the two. It does
+  save over a diary in which no hand was ever begun, or one that's just what it last saved.
+- The game looks at its file only when it has something to save.
 - A diary that's deleted during play is written again, in full, at the next change.
 - A killed game or a closed terminal loses at most the last key's change, and never stops the next
   game opening.

@@ -74,6 +74,10 @@ If the diary can't be read, is damaged or isn't a diary, or another running game
 says so, leaves the file alone and exits with 1. If it can't be saved, you play on, the workshop
 warns you, and each change tries again.
 
+If you copy or move a backup, or anything else, over the diary during play, the game leaves it alone
+and warns you. It saves over only a blank diary, or one that's just what it last saved. The limit is
+that a copy which lands in the very middle of a save may be written over, so keep the original.
+
 ## A lie-in
 With `--lie-in`, he sleeps ten minutes longer on every hand, and the title on the roof says so. It
 goes with any other option, and the cards, the pars and your diary are the usual ones.

@@ -18,8 +18,14 @@ pub table Unusable | reason: LogLine {
   replaced         | "another diary has taken its place"
 }
 
-// `saved` is the diary that was last read or written. `lock` is none until the file can be written.
-pub type DiaryFile { pub readonly saved: Diary = Diary.new(), lock: io.File? = none }
+pub type DiaryFile {
+  // The diary that it opened with, or last saved.
+  pub readonly saved: Diary = Diary.new(),
+  // If a save has failed since, the diaries that it may have left in the file.
+  left_behind: List<Diary> = [],
+  // None unless the file can be written, and was last seen to be this game's.
+  lock: io.File? = none,
+}
 
 pub fn DiaryFile.unopened() -> DiaryFile { DiaryFile {} }
 
@@ -30,14 +36,36 @@ pub fn DiaryFile.open(path: Path) -> DiaryFile {
 }
 
 pub fn DiaryFile.save(edit self, path: Path, kept: Diary) {
-  if not @has_lock_on(path) {
-    found = open_locked(path)
-    if not found.saved.is_blank() and found.saved != @saved { fail Unusable.replaced }
-    self = found
-  }
-
+  @left_behind = [@take_over(path), kept]
   overwrite(path, encode(kept))
   @saved = kept
+  @left_behind.clear()
+}
+
+// Locks the file and returns its diary, or fails if a save would erase what something else put
+// there. The lock keeps out only other games, so the file is read every time.
+fn DiaryFile.take_over(edit self, path: Path) -> Diary {
+  if not @has_lock_on(path) {
+    opened = open_locked(path)
+    @refuse_if_foreign(opened.saved)
+    DiaryFile { saved, lock, .. } = take opened
+    @lock = lock
+    return saved
+  }
+
+  {
+    found = decode(io.read(path))
+    @refuse_if_foreign(found)
+    found
+  } catch Unusable(problem) {
+    // Another game may open it, as it could a file that had been moved here.
+    @lock = none
+    fail problem
+  }
+}
+
+fn DiaryFile.refuse_if_foreign(self, found: Diary) {
+  if not (found.is_blank() or found == @saved or @left_behind.has(found)) { fail Unusable.replaced }
 }
 
 fn DiaryFile.has_lock_on(self, path: Path) -> Bool {

@@ -299,7 +299,22 @@ test "a backup that's copied over the diary during play is left alone, with a wa
   })
 }
 
-test "so is other text, and once that's removed, everything is saved" with scenarios {
+test "another game can open that backup, and the first still leaves it alone" with scenarios {
+  at_home(() => {
+    backup = diary_a()
+    first = play("--week 2 --diary X", "a10")
+    copy_into("X", backup)
+    _ = press(first, "b10")
+    second = play("--diary X")
+    expect screen(second).contains("best ★★★ at 7:06")
+    expect press(first, "c20").contains("{warning}: another running game has it.")
+    quit(second)
+    quit(first)
+    expect read_file("X") == backup
+  })
+}
+
+test "other text is left alone too, and once that's removed, everything is saved" with scenarios {
   at_home(() => {
     game = play("--week 2 --diary Y", "a10")
     copy_into("Y", "hello\n")
