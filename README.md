@@ -76,7 +76,7 @@ warns you, and each change tries again.
 
 If you copy or move a backup, or anything else, over the diary during play, the game leaves it alone
 and warns you. It saves over only a blank diary, or one that's just what it last saved. The limit is
-that a copy which lands in the very middle of a save may be written over, so keep the original.
+that a copy which lands in the very middle of a save can go unnoticed, and be written over.
 
 ## A lie-in
 With `--lie-in`, he sleeps ten minutes longer on every hand, and the title on the roof says so. It

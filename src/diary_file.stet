@@ -102,8 +102,9 @@ fn overwrite(path: Path, line: [u8]) {
   file = io.open_to_write(path, create: false)
   size = file.size()
   gap = "\n".repeat(max(line.size - size, 0) + 1)
+  spare = concat([gap, line])
   {
-    file.write_at(size, concat([gap, line]))
+    file.write_at(size, spare)
     file.sync()
   } catch e {
     // A handle whose sync has failed can't resize its file.
@@ -113,10 +114,18 @@ fn overwrite(path: Path, line: [u8]) {
     fail e
   }
 
+  fail_unless_sized(file, size + spare.size)
+
   // The blank line sets it apart from the rest, in case a power cut undoes the resize.
   file.write_at(0, concat([line, "\n"]))
   file.sync()
+  fail_unless_sized(file, size + spare.size)
   file.resize(line.size)
+}
+
+// A sync can take long enough for something else to write the file meanwhile.
+fn fail_unless_sized(file: io.File, size: Int) {
+  if file.size() != size { fail file.error(:changed) }
 }
 
 fn encode(kept: Diary) -> List<u8> {

@@ -299,7 +299,20 @@ test "a backup that's copied over the diary during play is left alone, with a wa
   })
 }
 
-test "another game can open that backup, and the first still leaves it alone" with scenarios {
+test "so is one that lands while a save waits for a slow disk" with scenarios {
+  at_home(() => {
+    backup = diary_a()
+    game = play("--week 2 --diary X", "a10")
+    set_disk_fault(:slow(1s))
+    game.type_text("x")
+    wait(each(500ms, 1500ms))
+    main_host().edit_disk(disk => disk.write_file("X", backup))
+    wait(5s)
+    expect read_file("X") == backup and screen(game).contains(warning)
+  })
+}
+
+test "another game can open such a backup, and the first still leaves it alone" with scenarios {
   at_home(() => {
     backup = diary_a()
     first = play("--week 2 --diary X", "a10")
