@@ -349,3 +349,18 @@ test "a copy of what the game last saved is saved over, with no warning" with sc
     expect screen(play("--diary Z")).count("⌂") == 2
   })
 }
+
+test "a file with a diary inside it is refused, and left alone" with scenarios {
+  at_home(() => {
+    a = diary_a()
+    quit(play("--week 2 --diary B", "a10"))
+    b = read_file("B") else panic("it was saved")
+    (contents, reason) = each(
+      ("{a}{b}", "it's damaged"),
+      ("My notes\n{a}\nMore notes\n", "it isn't a diary"),
+      ("{a}\nMore notes\n", "it's damaged"),
+    )
+    write_file(home_diary, contents)
+    check_refused(reason)
+  })
+}
