@@ -213,3 +213,76 @@ test "a save erases nothing that it didn't write, and is refused for nothing els
     if theirs is some(contents) { expect io.read("diary") == contents }
   }
 }
+
+// The lines that a player might join into one file.
+type Line = diary(Version) | blank | word(Word) | prose(Prose) | binary
+
+type Word = Int where 0 <= it <= 2
+type Prose = Int where 0 <= it <= 4
+type Lines = List<Line> where it.size <= 5
+
+fn bytes_of(line: Line) -> List<u8> {
+  match line {
+    :diary(version) => encode(versions[version])
+    :blank => concat(["\n"])
+    :word(at) => concat([["hello", "2027", "x".repeat(5000)][at], "\n"])
+    :prose(at) => concat([
+      ["Some more notes", "Don't!", "café", "getting-up-diary is my file", "\x00All my notes"][at],
+      "\n",
+    ])
+    :binary => [0, 1, 2, 255]
+  }
+}
+
+// The limit that README.md gives.
+fn may_pass_for_unfinished_save(lines: [Line]) -> Bool {
+  lines is [:diary(_), :blank, ..]
+    and lines.count(line => line is :diary(_)) > 1
+    and not lines.any(line => line is :prose(_) | :binary)
+}
+
+test "a file opens only if all that it holds is one diary, within README.md's limit" (
+  before: Lines,
+  version: Version,
+  after: Lines,
+) {
+  set_time_limit(120s)
+  for lines in [before + [Line.diary(version)] + after, [Line.diary(version)] + before + after] {
+    contents = lines.flat_map(line => bytes_of(line))
+    Fs.files["diary"] = contents
+    if lines[0] is :diary(only) and lines[1..].all(line => line is :blank) {
+      expect DiaryFile.open("diary").saved == versions[only]
+    } else if not may_pass_for_unfinished_save(lines) {
+      expect DiaryFile.open("diary") fails Unusable(_)
+    }
+
+    expect io.read("diary") == contents
+  }
+}
+
+// How a save was made before it marked its leftovers with zeros.
+fn save_as_older_builds_did(kept: Diary) {
+  (file, line) = (io.open_to_write("diary"), encode(kept))
+  size = file.size()
+  file.write_at(size, concat(["\n".repeat(max(line.size - size, 0) + 1), line]))
+  file.sync()
+  file.write_at(0, concat([line, "\n"]))
+  file.sync()
+  file.resize(line.size)
+}
+
+test "what a power cut left of an older build's save still opens" (
+  hands_before: u8,
+  hands_after: u8,
+  seed: Int,
+) {
+  set_time_limit(120s)
+  (before, after) = (sample(hands_before), sample(hands_after))
+  for step in 0..6 {
+    io.save("diary", encode(before))
+    Disk.power_loss_after = step
+    save_as_older_builds_did(after) catch _ {}
+    Disk.restart(seed)
+    expect [before, after].has(DiaryFile.open("diary").saved)
+  }
+}
