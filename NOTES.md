@@ -24,6 +24,7 @@
 14. A machine that wins without `--lie-in` also wins with it, in the same minute.
 15. The game never erases what something else put in the diary's file, within the limits that
     README.md gives.
+16. A kill or a power cut never stops the next game opening.
 
 ## Other rules
 - The clock stands in the Bedroom and pulls its strings at 7:00.
@@ -66,7 +67,8 @@
 - A hand is in play from the moment that the game opens on it, even behind the rules page.
 - If the diary can't be read, is damaged or isn't a diary, or another running game has it, the game
   names the file and the reason on standard error, exits with 1, and leaves the file untouched. An
-  empty file isn't a diary.
+  empty file isn't a diary, and nor is one with text before a diary. One with text after a diary, or
+  with two joined, is damaged. Blank lines after a diary do no harm.
 - If saving fails, as it does for a read-only diary, or there's no home folder, play goes on, and the
   workshop says so and why. Each later change tries again with everything unsaved, and so does
   quitting. The game makes no folders. With `--no-diary` there's no warning.
@@ -75,8 +77,7 @@
   save over a diary in which no hand was ever begun, or one that's just what it last saved.
 - The game looks at its file only when it has something to save.
 - A diary that's deleted during play is written again, in full, at the next change.
-- A killed game or a closed terminal loses at most the last key's change, and never stops the next
-  game opening.
+- A killed game or a closed terminal loses at most the last key's change.
 - If an undamaged diary has a machine that doesn't fit its hand, or a best that doesn't win it, that
   machine or best is ignored. Only a forged file or a changed dealer could bring that about.
 - With 1,000 hands in the diary, the game opens within a second, and keys don't lag.

@@ -78,6 +78,13 @@ If you copy or move a backup, or anything else, over the diary during play, the 
 and warns you. It saves over only a blank diary, or one that's just what it last saved. The limit is
 that a copy which lands in the very middle of a save can go unnoticed, and be written over.
 
+A file with other text before or after a diary, or with two joined, is refused. The limit is that a
+kill or a power cut can leave two copies of the diary and scraps of others, and that has to open. So
+a file may be taken for an unfinished save if it begins with a diary and a blank line, and then has
+only diaries and what could be scraps of one, such as single words. Then its last whole diary opens,
+and the next save erases the rest. That goes too if the first diary is itself damaged, or if zero
+bytes stand for the blank line or the later diaries. Don't join diaries with a blank line between.
+
 ## A lie-in
 With `--lie-in`, he sleeps ten minutes longer on every hand, and the title on the roof says so. It
 goes with any other option, and the cards, the pars and your diary are the usual ones.

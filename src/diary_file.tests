@@ -286,3 +286,21 @@ test "what a power cut left of an older build's save still opens" (
     expect [before, after].has(DiaryFile.open("diary").saved)
   }
 }
+
+test "so does what it left where a resize was undone, or a sector ends in a spare's header" {
+  (line, next) = (encode(small), encode(sample(0)))
+  to_sector_end = "\n".repeat(512 - line.size % 512)
+  for rest in [
+    concat(["\n", next[..each(0, 5, 20, 30)]]),
+    concat(["\n", next, line[next.size..]]),
+    concat([to_sector_end, line[100..]]),
+    concat([to_sector_end, "\n".repeat(490), next[..22], line[100..]]),
+  ] {
+    expect decode(concat([line, rest])) == small
+  }
+}
+
+test "two diaries with a blank line between pass for an unfinished save only if one looks so" {
+  expect decode(concat([encode(large), "\n", encode(small)])) == small
+  expect decode(concat([encode(small), "\n", encode(large)])) fails :damaged
+}
