@@ -81,6 +81,12 @@ test "quitting on the opening page names the week that was drawn" {
   expect play_and_quit("", "\r") == play_and_quit(options, "\r")
 }
 
+test "with no home folder, quitting says on standard error that the diary wasn't saved" {
+  run_as_written()
+  expect play_and_quit("--week 1", "\ra10").1 == "--week 1 --day monday"
+  expect Log.lines == ["getting-up: the diary wasn't saved: there's no home folder"]
+}
+
 test "the terminal is put back after SIGTERM" {
   run_as_written()  // If the signal were lost, the program would rightly keep running.
   Signals.after(1s, :term)

@@ -1,4 +1,5 @@
 // These tests run whole games on a simulated machine, one after another and side by side.
+import file_details
 import io
 import extra/tui
 import server/scenarios {
@@ -293,7 +294,8 @@ test "a backup that's copied over the diary during play is left alone, with a wa
     game = play("--week 2 --diary X", "a10")
     copy_into("X", backup)
     expect press(game, "b10").contains("{warning}: another diary has taken its place.")
-    quit(game)
+    expect parting_lines(game)[0]
+      == "getting-up: the diary X wasn't saved: another diary has taken its place"
     expect read_file("X") == backup
     expect screen(play("--week 1 --diary X")).contains("best ★★★ at 7:06")
   })
@@ -335,7 +337,7 @@ test "other text is left alone too, and once that's removed, everything is saved
     expect read_file("Y") == "hello\n"
     remove_file("Y")
     expect not press(game, "c20").contains(warning)
-    quit(game)
+    expect parting_lines(game).size == 1
     expect screen(play("--diary Y")).count("⌂") == 3
   })
 }
@@ -345,7 +347,7 @@ test "a copy of what the game last saved is saved over, with no warning" with sc
     game = play("--week 2 --diary Z", "a10")
     copy_into("Z", read_file("Z") else panic("it was saved"))
     expect not press(game, "b10").contains(warning)
-    quit(game)
+    expect parting_lines(game).size == 1
     expect screen(play("--diary Z")).count("⌂") == 2
   })
 }
@@ -362,5 +364,68 @@ test "a file with a diary inside it is refused, and left alone" with scenarios {
     )
     write_file(home_diary, contents)
     check_refused(reason)
+  })
+}
+
+const advice = "To deal this hand again, run with: --week 1 --day monday"
+
+// Ends the game by that key, and returns what it printed once the terminal was put back.
+fn parting_lines(game: HostProcess, key: Str = "q") -> List<Text> {
+  game.type_text(key)
+  expect game.wait_for_exit(1s) == if key == "q" { 0 } else { 130 }
+  output = game.terminal_output()
+  (_, some(after)) = output.cut_text("\x1b[?1049l") else panic("it never left the screen")
+  after.lines().map(line => copy line)
+}
+
+fn rename(from: Path, to: Path) { main_host().run_function(() => io.rename(from, to)) }
+
+// Wins just after the diary's folder has gone.
+fn win_without_folder() -> HostProcess {
+  write_file("v/other", "")
+  game = play("--week 1 --diary v/X", quick)
+  rename("v", "v2")
+  ending = press(game, " \r")
+  expect ending.contains("It works!") and ending.contains("★★★ 3 stars, 2 minutes under par.")
+  expect ending.contains("{warning}: no such file or folder.")
+  game
+}
+
+test "a win that isn't saved says so, and so does quitting" with scenarios {
+  at_home(() => {
+    expect parting_lines(win_without_folder(), each("q", "\x03"))
+      == ["getting-up: the diary v/X wasn't saved: no such file or folder", advice]
+  })
+}
+
+test "if the folder is back by then, quitting saves the win without a word" with scenarios {
+  at_home(() => {
+    game = win_without_folder()
+    rename("v2", "v")
+    expect parting_lines(game) == [advice]
+    expect screen(play("--diary v/X")).contains("best ★★★ at 7:06")
+  })
+}
+
+test "a read-only diary is warned of once there's a win to save" with scenarios {
+  at_home(() => {
+    quit(play("--week 1 --diary R", quick))
+    before = read_file("R")
+    main_host().run_function(() => file_details.chmod("R", 0o444))
+    expect parting_lines(play("--diary R")) == [advice]
+
+    game = play("--diary R", " \r")
+    expect screen(game).contains("★★★ 3 stars")
+    expect screen(game).contains("{warning}: access is denied.")
+    expect parting_lines(game) == ["getting-up: the diary R wasn't saved: access is denied", advice]
+    expect read_file("R") == before
+  })
+}
+
+test "with --no-diary, neither a win nor quitting warns" with scenarios {
+  at_home(() => {
+    game = play("--no-diary --week 1", "{quick} \r")
+    expect screen(game).contains("★★★ 3 stars") and not screen(game).contains(warning)
+    expect parting_lines(game) == [advice]
   })
 }
