@@ -1,12 +1,17 @@
 // These tests run whole games on a simulated machine, one after another and side by side.
 import file_details
 import io
+import extra/term_ui as ui
 import extra/tui
 import server/scenarios {
   HostProcess, becomes_true, main_host, read_file, remove_file, set_disk_fault, start_command, wait,
   write_file,
 }
+import ./app { App }
+import ./diary { Diary }
+import ./diary_file { DiaryFile }
 import ./main
+import ./view
 
 const home_diary = "/home/me/.getting-up-diary"
 const warning = "The diary isn't being saved"
@@ -428,4 +433,71 @@ test "with --no-diary, neither a win nor quitting warns" with scenarios {
     expect screen(game).contains("★★★ 3 stars") and not screen(game).contains(warning)
     expect parting_lines(game) == [advice]
   })
+}
+
+table Act     | keys: Str {
+  win_quickly | "{clear}{quick} \r"
+  win_slowly  | "{clear}{slow} \r"
+  run         | " \r"
+  hint        | "w"
+  undo        | "u"
+  skip        | "s"
+  unplug      | ""
+  plug_in     | ""
+  protect     | ""
+  unprotect   | ""
+}
+
+type Acts = List<Act> where it.size <= 8
+
+// Reads a copy, since the game has the lock on the file itself.
+fn diary_in(folder: Str) -> Diary {
+  write_file("copy", read_file("{folder}/X") else panic("it's there"))
+  main_host().run_function(() => DiaryFile.open("copy").saved)
+}
+
+test "no win and no quitting leaves a change out of the file without saying so" (
+  acts: Acts,
+  is_by_ctrl_c: Bool,
+) with scenarios {
+  set_time_limit(120s)
+  at_home(() => {
+    write_file("v/other", "")
+    game = play("--week 1 --diary v/X", quick)
+
+    // The same keys go to a game that has no file, to know what the diary should hold.
+    var twin = App.new(1, :monday), session = ui.Session.new((80, 24))
+    type_into(edit session, edit twin, quick)
+    var folder = "v", mode = 0o644
+    for act in acts + [Act.run] {
+      if act is :unplug | :plug_in {
+        moved = if act is :unplug { "v2" } else { "v" }
+        rename("./{folder}", "./{moved}")
+        folder = moved
+      }
+
+      if act is :protect | :unprotect {
+        mode = if act is :protect { 0o444 } else { 0o644 }
+        main_host().run_function(() => file_details.chmod("./{folder}/X", mode))
+      }
+
+      shown = press(game, act.keys)
+      type_into(edit session, edit twin, "{act.keys}\x1b")
+      if shown.contains("It works!") and diary_in(folder) != twin.diary {
+        expect shown.contains(warning)
+      }
+
+      _ = press(game, "\x1b")
+    }
+
+    is_told = parting_lines(game, if is_by_ctrl_c { "\x03" } else { "q" })
+      .any(line => line.contains("wasn't saved"))
+    expect is_told or diary_in(folder) == twin.diary
+    if folder == "v" and mode == 0o644 { expect not is_told }
+  })
+}
+
+fn type_into(edit session: ui.Session, edit game: App, keys: Str) {
+  session.send_keys(keys, uses_alt: false)
+  _ = session.render((edit provider) => with ui.View = edit provider { view.show(edit game) })
 }
