@@ -24,7 +24,9 @@
 14. A machine that wins without `--lie-in` also wins with it, in the same minute.
 15. The game never erases what something else put in the diary's file, within the limits that
     README.md gives.
-16. A kill or a power cut never stops the next game opening.
+16. I can't finish a win, or quit, with my changes unsaved and not be told, unless I gave
+    `--no-diary`.
+17. A kill or a power cut never stops the next game opening.
 
 ## Other rules
 - The clock stands in the Bedroom and pulls its strings at 7:00.
@@ -70,12 +72,16 @@
   empty file isn't a diary, and nor is one with text before a diary. One with text after a diary, or
   with two joined, is damaged. Blank lines after a diary do no harm.
 - If saving fails, as it does for a read-only diary, or there's no home folder, play goes on, and the
-  workshop says so and why. Each later change tries again with everything unsaved, and so does
-  quitting. The game makes no folders. With `--no-diary` there's no warning.
+  workshop and a win's last page say so and why. Each later change tries again with everything
+  unsaved, and so does quitting. The game makes no folders. With `--no-diary` there's no warning.
+- If that last try fails after q or Ctrl-C, one line on standard error names the file, if there is
+  one, and says why. It comes before the line on standard output, and doesn't change the exit code.
+  There's no such line if a signal stopped the game.
 - A game that finds another diary or other text in its file, whether copied or moved there, leaves
   that file alone, lets another game open it, and goes on warning. It never merges the two. It does
   save over a diary in which no hand was ever begun, or one that's just what it last saved.
-- The game looks at its file only when it has something to save.
+- The game looks at its file only when it has something to save, and coming to another hand counts.
+  So there's no warning if the file is read-only, or is replaced or deleted, and nothing then changes.
 - A diary that's deleted during play is written again, in full, at the next change.
 - A killed game or a closed terminal loses at most the last key's change.
 - If an undamaged diary has a machine that doesn't fit its hand, or a best that doesn't win it, that

@@ -71,8 +71,9 @@ with the most stars, and then the earliest minute. Each change is saved as it's 
 steps aren't.
 
 If the diary can't be read, is damaged or isn't a diary, or another running game has it, the game
-says so, leaves the file alone and exits with 1. If it can't be saved, you play on, the workshop
-warns you, and each change tries again.
+says so, leaves the file alone and exits with 1. If it can't be saved, you play on, the workshop and
+a win's last page warn you, and each change tries again. So does quitting, which says on standard
+error if the diary still wasn't saved, and why.
 
 If you copy or move a backup, or anything else, over the diary during play, the game leaves it alone
 and warns you. It saves over only a blank diary, or one that's just what it last saved. The limit is

@@ -40,7 +40,7 @@ fn save(edit state: App, path: Path) {
   Saving.put_back(file, state.diary)
 }
 
-// The workshop has half a line for this, which leaves no room for the path.
+// The screen has half a line for this, which leaves no room for the path.
 fn short_reason(failure: io.Error) -> Text {
   if failure.reason is :not_file { return "it isn't a plain file" }
   io.Error { ..failure, path: "" }.unquoted().trim_prefix(": ")

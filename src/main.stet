@@ -5,6 +5,7 @@ import cli
 import io
 import screen_io { ScreenIo }
 import settings
+import system
 import terminal
 import extra/term_ui as ui
 import ./app { App }
@@ -31,7 +32,7 @@ const random_weeks = 9999
 const time_to_stop = 5s
 
 // Takes over the terminal, runs the view until it ends, and then puts the terminal back. If it was
-// the player who left, it says how to get the hand back.
+// the player who left, it warns of an unsaved diary, and says how to get the hand back.
 fn run_on_screen(edit app: App, diary_path: Path?) -> ui.Ending {
   (ending, received) = terminal.full_screen(time_to_stop, screen => with ScreenIo = screen.io() {
     // Without Alt, Esc and a quick second key count as two keys.
@@ -49,11 +50,20 @@ fn run_on_screen(edit app: App, diary_path: Path?) -> ui.Ending {
   if received is some(signal) {
     Signals.exit_with_signal(signal)
   } else {
+    if app.why_unsaved is some(reason) { warn_unsaved(diary_path, reason) }
     deal = app.deal
     Console.print("To deal this hand again, run with: --week {deal.week} --day {deal.day.name}")
   }
 
   ending
+}
+
+fn warn_unsaved(diary_path: Path?, reason: Str) {
+  why = system.unquoted_line(reason)
+  match diary_path {
+    some(path) => Log.line("getting-up: the diary {path} wasn't saved: {why}")
+    none => Log.line("getting-up: the diary wasn't saved: {why}")
+  }
 }
 
 fn opening_date(options: Options, last_played: Date?) -> Date {

@@ -19,6 +19,10 @@ pub fn stage(state: App, scene: Scene) {
   order_line(state, scene)
 }
 
+pub fn diary_warning(state: App) -> Text? {
+  state.why_unsaved.map(reason => "The diary isn't being saved: {reason}.")
+}
+
 pub fn goal_line(state: App) {
   job = state.job
   ui.styled_text(

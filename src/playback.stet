@@ -54,8 +54,10 @@ fn scene_of(state: App, replay: Replay) -> Scene {
     return Scene { now, minute: cue.minute, results, spotlight: cue.card }
   }
 
-  if morning.ending(state.job) is :overslept { now.bring_about(:yes(:awake)) }
-  Scene { now, minute: morning.end_minute(state.job), results }
+  ending = morning.ending(state.job)
+  if ending is :overslept { now.bring_about(:yes(:awake)) }
+  warning = if ending is :success { panels.diary_warning(state) } else { none }
+  Scene { now, minute: morning.end_minute(state.job), results, warning }
 }
 
 fn report_of(state: App, replay: Replay) -> Report {

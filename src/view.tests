@@ -452,6 +452,13 @@ test "a machine that gets him out in a lie-in's last minute draws a smile, and w
   expect next.contains("Monday, week 2") and next.contains("Out by 7:36")
 }
 
+test "even a win with no stars warns that the diary isn't being saved" {
+  var state = lie_in(1, :friday)
+  state.set_why_unsaved("the disk is full")
+  ending = type_into(edit state, "{just} \r")
+  expect ending.contains("No stars") and ending.contains("isn't being saved: the disk is full.")
+}
+
 test "he wakes by himself in the minute after a lie-in" {
   var state = lie_in(1, :friday)
   ending = type_into(edit state, "{over} \r")

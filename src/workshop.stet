@@ -16,8 +16,7 @@ pub fn show(edit state: App) {
   is_tying = state.mode is :tying
   dimmed =
     state.deal.hand.filter(other => is_tying and other != card and not can_pull(state, other))
-  warning = state.why_unsaved.map(reason => "The diary isn't being saved: {reason}.")
-  panels.stage(state, Scene { spotlight: card, dimmed, warning })
+  panels.stage(state, Scene { spotlight: card, dimmed, warning: panels.diary_warning(state) })
 
   ui.row(height: :fill, () => {
     ui.column(width: :fixed(2 * hand_column_width), () => {
