@@ -501,3 +501,24 @@ fn type_into(edit session: ui.Session, edit game: App, keys: Str) {
   session.send_keys(keys, uses_alt: false)
   _ = session.render((edit provider) => with ui.View = edit provider { view.show(edit game) })
 }
+
+test "a link into a folder that's away says so, and saving resumes when it's back" with scenarios {
+  at_home(() => {
+    write_file("u/other", "")
+    main_host().run_function(() => file_details.make_symlink("u/D", "L"))
+    var game = play("--week 1 --diary L", "a10")
+    rename("u", "u2")
+    if each(false, true) {
+      quit(game)
+      rename("u2/D", "earlier")
+      game = play("--week 1 --diary L", "a10")
+    }
+
+    expect press(game, "b10").contains("{warning}: no such file or folder.")
+    rename("u2", "u")
+    expect not press(game, "c20").contains(warning)
+    expect parting_lines(game) == [advice]
+    expect main_host().run_function(() => file_details.link_target("L")) == "u/D".bytes
+    expect screen(play("--diary L")).count("⌂") == 3
+  })
+}
