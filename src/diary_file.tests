@@ -304,3 +304,55 @@ test "two diaries with a blank line between pass for an unfinished save only if 
   expect decode(concat([encode(large), "\n", encode(small)])) == small
   expect decode(concat([encode(small), "\n", encode(large)])) fails :damaged
 }
+
+type Trouble =
+  | no_trouble
+  | file_is_gone
+  | folder_is_gone
+  | drive_is_gone
+  | folder_is_a_file
+  | file_is_read_only
+  | folder_is_read_only
+  | disk_is_full
+
+// Returns why the diary at drive/folder/diary can't be saved by that name, once the trouble is on.
+fn reason_by(name: Path, trouble: Trouble, is_from_start: Bool) -> system.FsError? {
+  io.remove_tree("drive")
+  io.make_folders("drive/folder")
+  io.save("drive/folder/diary", encode(small))
+  var file = if is_from_start { DiaryFile.unopened() } else { DiaryFile.open(name) }
+  match trouble {
+    :no_trouble => {}
+    :file_is_gone => io.remove("drive/folder/diary")
+    :folder_is_gone => io.remove_tree("drive/folder")
+    :drive_is_gone => io.remove_tree("drive")
+    :folder_is_a_file => {
+      io.remove_tree("drive/folder")
+      io.save("drive/folder", "")
+    }
+    :file_is_read_only => file_details.chmod("drive/folder/diary", 0o444)
+    :folder_is_read_only => {
+      io.remove("drive/folder/diary")
+      file_details.chmod("drive/folder", 0o555)
+    }
+    :disk_is_full => Fs.free_bytes = 0
+  }
+
+  if is_from_start { file = DiaryFile.open(name) }
+  var reason: system.FsError? = none
+  file.save(name, large) catch io.Error(failure) { reason = failure.reason }
+  Fs.free_bytes = 1_000_000
+  reason
+}
+
+test "a save through a link ends just as it does without the link" {
+  (trouble, is_from_start) = (each(Trouble.all), each(false, true))
+  file_details.make_symlink("drive/folder/diary", "link")
+  file_details.make_symlink("link", "link_to_link")
+  file_details.make_symlink("drive/folder", "link_to_folder")
+  expected = reason_by("drive/folder/diary", trouble, is_from_start)
+  expect (expected is none) == (trouble is :no_trouble | :file_is_gone)
+  expect reason_by("link", trouble, is_from_start) == expected
+  expect reason_by("link_to_link", trouble, is_from_start) == expected
+  expect reason_by("link_to_folder/diary", trouble, is_from_start) == expected
+}
