@@ -82,6 +82,8 @@
   save over a diary in which no hand was ever begun, or one that's just what it last saved.
 - The game looks at its file only when it has something to save, and coming to another hand counts.
   So there's no warning if the file is read-only, or is replaced or deleted, and nothing then changes.
+- A diary that's a link into a missing folder gives the reason "no such file or folder". The link
+  stays, and saving resumes at the first change after the folder is back.
 - A diary that's deleted during play is written again, in full, at the next change.
 - A killed game or a closed terminal loses at most the last key's change.
 - If an undamaged diary has a machine that doesn't fit its hand, or a best that doesn't win it, that

@@ -80,13 +80,23 @@ fn DiaryFile.has_lock_on(self, path: Path) -> Bool {
 
 fn open_locked(path: Path) -> DiaryFile {
   match io.stat(path) {
-    // Another game may be making it too.
-    none => io.update(path, had => if had is some(made) { copy made } else { encode(Diary.new()) })
+    none => create(path)
     some(found) => if found.kind is not :file { fail Unusable.not_a_diary }
   }
 
   file = io.open_to_write(path, create: false)
   DiaryFile { saved: lock_and_read(file, is_shared: false), lock: file }
+}
+
+fn create(path: Path) {
+  // A save can't follow a link into a missing folder. io.update would call that denied, and tell
+  // the player to remove the link.
+  if io.stat_no_follow(path)?.kind == :link and Disk.save_target(path) is :same {
+    fail io.error(path, :missing)
+  }
+
+  // Another game may be making it too.
+  io.update(path, had => if had is some(made) { copy made } else { encode(Diary.new()) })
 }
 
 fn read_only(path: Path) -> Diary {

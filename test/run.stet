@@ -1,7 +1,8 @@
 // Types into the built program, PROGRAM, on a terminal of its own, and checks what it draws.
 //
-// It plays a Friday, which has the largest hand, and wins it by hints. Then it plays on a diary of
-// 1,000 hands, beside a second game, and is killed.
+// It plays on a diary that's a link into a missing folder. It plays a Friday, which has the largest
+// hand, and wins it by hints. Then it plays on a diary of 1,000 hands, beside a second game, and is
+// killed.
 import exec
 import net
 import settings
@@ -33,6 +34,26 @@ fn start_game() -> exec.Child {
 
   :started(child) = exec.start(program, options) else panic("it didn't start")
   child
+}
+
+// Only the built program's runtime has advice of its own to give about a link.
+fn play_on_link_to_nowhere() {
+  _ = exec.output("ln -s drive/diary .getting-up-diary", timeout: 10s)
+  child = start_game()
+  terminal = Exec.stream(child, :input) else panic("it has no terminal")
+  var screen = tui.Pane.new(80, 24, 0)
+  wait_for(terminal, edit screen, "To begin")
+  terminal.add("\r".bytes)
+  wait_for(terminal, edit screen, "isn't being saved: no such file or folder.")
+  terminal.add("q".bytes)
+  while tasks.limit_waits(10s, () => terminal.next()) is some(output) { _ = screen.push(output) }
+  parting = screen.frame(0).text().trim().lines().map(line => copy line)
+  if parting.size != 2 or not parting[0].ends_with("wasn't saved: no such file or folder") {
+    panic("it left with {parting}")
+  }
+
+  if not exec.wait_for_end(child) is :exited(0) { panic("it didn't end cleanly") }
+  _ = exec.output("rm .getting-up-diary", timeout: 10s)
 }
 
 fn win_a_friday() {
@@ -108,6 +129,7 @@ fn check_next_game_shows(texts: [Str]) {
 }
 
 fn main() {
+  play_on_link_to_nowhere()
   win_a_friday()
   write_large_diary()
   play_on_large_diary()
