@@ -432,6 +432,13 @@ test "a lie-in gives each day ten more minutes, with its usual cards and par" {
   }
 }
 
+test "in a lie-in, the rules say that a win that needs it earns no stars" {
+  var state = lie_in(1, :monday)
+  shown = type_into(edit state, "?").words().list().join(" ")
+  expect shown.contains("a win that needs the lie-in earns no stars")
+  expect shown.contains("three stars at par") and shown.contains("earn one star ever after.")
+}
+
 test "a lie-in outlasts a redeal, an undo and the diary's page" {
   var state = lie_in(1, :friday)
   expect type_into(edit state, "r").contains("Out by 7:23")
