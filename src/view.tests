@@ -439,6 +439,29 @@ test "in a lie-in, the rules say that a win that needs it earns no stars" {
   expect shown.contains("three stars at par") and shown.contains("earn one star ever after.")
 }
 
+test "the rules tell of each number of stars that a win can earn, and lose no key to do it" {
+  is_lie_in = each(false, true)
+  var state = App.new(1, :friday, is_lie_in: is_lie_in)
+  page = type_into(edit state, "?")
+  promises = page.words().list().join(" ")
+  unaided = keys_to_build(state.deal.solution, state.deal.hand)
+  for (day, keys) in [
+    (Day.friday, unaided),
+    (Day.monday, slow),
+    (Day.friday, "w".repeat(16)),
+    (Day.friday, just),
+  ] {
+    var game = App.new(1, day, is_lie_in: is_lie_in)
+    if not type_into(edit game, "{keys} \r").contains("It works!") { continue }
+    stars = game.entry().best?.stars else 0
+    expect promises.contains(["no stars", "one star", "two", "three stars"][stars])
+  }
+
+  usual = screen_after("?").lines().map(line => copy line)
+  for line in usual[..12] + usual[15..] { expect page.lines().has(line) }
+  expect not page.contains("…")
+}
+
 test "a lie-in outlasts a redeal, an undo and the diary's page" {
   var state = lie_in(1, :friday)
   expect type_into(edit state, "r").contains("Out by 7:23")
