@@ -1,8 +1,7 @@
 # Notes
 
 ## Open questions
-1. Should a win that needs the lie-in earn stars? For now it earns none, and is never a best. In the
-   next game without `--lie-in`, such a best would either vanish or not win, and rule 10 forbids both.
+None.
 
 ## Rules that must always hold
 1. Every hand that I'm dealt can get him out of the door in time.
@@ -50,7 +49,8 @@
 - The usual time allowed is that of the dealer's machine plus 18, 10, 7, 4 or 2 minutes, from Monday
   to Friday. A quicker machine may exist.
 - Stars and bests go by the usual limit, even in a lie-in. A later win still works and leads on to
-  the next day, and its last page says that it earns no stars, and by when he must be out for some.
+  the next day, but earns no stars and is never a best. A lie-in's rules page says that it earns none.
+  So does its last page, which also says by when he must be out for some.
 - In a lie-in, the title on the roof says so, both in the workshop and while the morning runs.
 - A hint goes by this game's limit. So without `--lie-in`, a machine that needs one gets a real hint.
 - Monday is for learning, so it has only the plainest gadgets, which make four different hands.

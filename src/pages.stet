@@ -9,8 +9,11 @@ import ./styles { letter_at, time_of_day }
 const rules = [
   "The inventor means to get from his bed to the street without waking. Lay gadgets in his four rooms, and tie each to the clock or to another gadget. A string goes through one wall or floor, so the Kitchen is too far from the Bedroom.",
   "A gadget fires once, some minutes after its trigger. It works only if its needs are met at that moment. Otherwise it misfires, which may go badly if he's in the room. Either way, it sets off whatever is tied to it. Gadgets that fire in the same minute go by room number, and then from the top shelf down. One trigger can set off several, and he won't sleep for ever.",
-  "A win earns three stars at par, the dealer's time, or sooner, and two if later. Take one hint, and that hand's wins earn one star ever after.",
 ]
+
+const star_rules = "A win earns three stars at par, the dealer's time, or sooner, and two if later. Take one hint, and that hand's wins earn one star ever after."
+
+const lie_in_star_rules = "A win earns three stars at par, the dealer's time, or sooner, and two within the usual time limit. Take one hint, and that hand's wins earn one star ever after. Either way, a win that needs the lie-in earns no stars."
 
 const keys: [(Str, Str, Str, Str)] = [
   ("letters, arrows", "pick a card", "Space", "run the morning"),
@@ -25,21 +28,26 @@ pub fn show_rules(edit state: App) {
   panels.heading("The Getting Up Machine")
   ui.column(height: :fill, gap: 1, padding: (2, 0), () => {
     for paragraph in rules { ui.text(paragraph) }
-    ui.column(() => {
-      for (key, use, other_key, other_use) in keys {
-        ui.row(() => {
-          ui.label(key, style: styles.key, width: :fixed(18))
-          ui.label(use, width: :fixed(26))
-          ui.label(other_key, style: styles.key, width: :fixed(7))
-          ui.label(other_use)
-        })
-      }
-    })
+    ui.text(if state.is_lie_in { lie_in_star_rules } else { star_rules })
 
-    ui.text(
-      "To begin, try Enter, a, 1, 0. That ties card a to the clock, in the Bedroom.",
-      style: styles.good,
-    )
+    // The page is full, so a lie-in's extra line takes the place of this gap.
+    ui.column(gap: if state.is_lie_in { 0 } else { 1 }, () => {
+      ui.column(() => {
+        for (key, use, other_key, other_use) in keys {
+          ui.row(() => {
+            ui.label(key, style: styles.key, width: :fixed(18))
+            ui.label(use, width: :fixed(26))
+            ui.label(other_key, style: styles.key, width: :fixed(7))
+            ui.label(other_use)
+          })
+        }
+      })
+
+      ui.text(
+        "To begin, try Enter, a, 1, 0. That ties card a to the clock, in the Bedroom.",
+        style: styles.good,
+      )
+    })
   })
 
   panels.key_line(state, [("Enter", "play"), ("q", "quit")])
