@@ -49,10 +49,11 @@ None.
 - The usual time allowed is that of the dealer's machine plus 18, 10, 7, 4 or 2 minutes, from Monday
   to Friday. A quicker machine may exist.
 - Stars and bests go by the usual limit, even in a lie-in. A later win still works and leads on to
-  the next day, but earns no stars and is never a best. A lie-in's rules page says that it earns none.
-  So does its last page, which also says by when he must be out for some.
+  the next day, but earns no stars and is never a best. A lie-in's rules page says that it earns
+  none. So does its last page, which also says by when he must be out for some.
 - In a lie-in, the title on the roof says so, both in the workshop and while the morning runs.
 - A hint goes by this game's limit. So without `--lie-in`, a machine that needs one gets a real hint.
+- The same cards may have another par in another week, since the dealer's machine may differ.
 - Monday is for learning, so it has only the plainest gadgets, which make four different hands.
 - If the machine would win as it stands, even with misfires, idle gadgets or spare cards, a hint only
   says that he smiles. It keeps the picked card, and adds no step to undo. Any other machine, even
@@ -71,8 +72,8 @@ None.
   names the file and the reason on standard error, exits with 1, and leaves the file untouched. An
   empty file isn't a diary, and nor is one with text before a diary. One with text after a diary, or
   with two joined, is damaged. Blank lines after a diary do no harm.
-- If saving fails, as it does for a read-only diary, or there's no home folder, play goes on, and the
-  workshop and a win's last page say so and why. Each later change tries again with everything
+- If saving fails, as it does for a read-only diary, or there's no home folder, play goes on, and
+  the workshop and a win's last page say so and why. Each later change tries again with everything
   unsaved, and so does quitting. The game makes no folders. With `--no-diary` there's no warning.
 - If that last try fails after q or Ctrl-C, one line on standard error names the file, if there is
   one, and says why. It comes before the line on standard output, and doesn't change the exit code.
@@ -81,7 +82,8 @@ None.
   that file alone, lets another game open it, and goes on warning. It never merges the two. It does
   save over a diary in which no hand was ever begun, or one that's just what it last saved.
 - The game looks at its file only when it has something to save, and coming to another hand counts.
-  So there's no warning if the file is read-only, or is replaced or deleted, and nothing then changes.
+  So there's no warning if the file is read-only, or is replaced or deleted, and nothing then
+  changes.
 - A diary that's a link into a missing folder gives the reason "no such file or folder". The link
   stays, and saving resumes at the first change after the folder is back.
 - A diary that's deleted during play is written again, in full, at the next change.

@@ -79,12 +79,13 @@ If you copy or move a backup, or anything else, over the diary during play, the 
 and warns you. It saves over only a blank diary, or one that's just what it last saved. The limit is
 that a copy which lands in the very middle of a save can go unnoticed, and be written over.
 
-A file with other text before or after a diary, or with two joined, is refused. The limit is that a
-kill or a power cut can leave two copies of the diary and scraps of others, and that has to open. So
-a file may be taken for an unfinished save if it begins with a diary and a blank line, and then has
-only diaries and what could be scraps of one, such as single words. Then its last whole diary opens,
-and the next save erases the rest. That goes too if the first diary is itself damaged, or if zero
-bytes stand for the blank line or the later diaries. Don't join diaries with a blank line between.
+A file with other text before or after a diary, or with two joined, is refused. But a kill or a
+power cut can leave a diary, a gap and a spare copy, or scraps of them, and that has to open. So the
+rule is that **a file which looks just like an unfinished save is taken for one**: its last whole
+diary opens, and the next save erases the rest. That can happen to:
+- two diaries that are joined with a blank line between, or of which the first is damaged
+- lines that could be scraps of a diary, such as single words, if they're in such a file, or in one
+  that a kill or a power cut left
 
 ## A lie-in
 With `--lie-in`, he sleeps ten minutes longer on every hand, and the title on the roof says so. It
@@ -179,11 +180,11 @@ screen takes the keys that it offers.
 A plain history of every win and hint is compared with the diary, over random keys on two hands.
 
 All that concerns the diary's file is only tested:
-- on a simulated disk: damage, the lock, a full disk, and a failure or a power cut at each step of a
-  save
-- on a simulated machine: the options, restarts, kills, games that run side by side, and another
-  diary in the file's place
-- on the built program: a diary of 1,000 hands, a second game and a kill
+- on a simulated disk: damage, joined files, links, the lock, a full disk, whatever is copied or
+  moved into place between saves, and a failure or a power cut at each step of a save
+- on a simulated machine: the options, restarts, kills, games that run side by side, a copy that
+  lands during a slow save, and that a win and quitting warn of any change that isn't in the file
+- on the built program: a diary of 1,000 hands, a second game, a kill and a link to a missing folder
 
 Other tests cover that the dealer finds a hand at all, that its machine can be typed in, wins and
 washes him before any garment goes on, that a card's words match its needs and changes, hints, undo,
