@@ -89,6 +89,10 @@ fn check_broken_save(after: Diary, step: Int, power_cut: Int?) {
   if power_cut is some(seed) { Disk.restart(seed) } else { Fs.failing_changes = [] }
   found = DiaryFile.open("diary")
   expect found.saved == after or (found.saved == before and not is_saved)
+
+  // Without a zero, a scrap could look just like a word of the player's.
+  contents = io.read("diary")
+  expect contents == encode(found.saved) or contents.has(0)
 }
 
 test "a save that fails or loses power at any step leaves the old diary or the new" {
