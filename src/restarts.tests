@@ -1,25 +1,20 @@
 // These tests run whole games on a simulated machine, one after another and side by side.
 import file_details
 import io
-import extra/term_ui as ui
 import extra/tui
 import server/scenarios {
   HostProcess, becomes_true, main_host, read_file, remove_file, set_disk_fault, start_command, wait,
   write_file,
 }
-import ./app { App }
 import ./diary { Diary }
 import ./diary_file { DiaryFile }
+import ./keys { clear, ctrl_c, escape, first_monday, left, level, quick, right, slow, up }
 import ./main
-import ./view
+import ./player { Player }
 
 const home_diary = "/home/me/.getting-up-diary"
 const warning = "The diary isn't being saved"
-const run_morning = " \r\x1b"
-const slow = "a10f1ag1fd1gb2dh3bi3hc3ie4c"
-const level = "a10b10f20g2ac20h3fd3hi4he4h"
-const quick = "a10b10g2bc20f20h3fd3gi4de4d"
-const clear = "axbxcxdxexfxgxhxix"
+const run_morning = " \r{escape}"
 const bed = "a Tipping Bed     ←0"
 const rug = "b Roller Rug      ←0"
 
@@ -73,7 +68,7 @@ test "however a game ends, the next opens on its hand and machine, with nothing 
     first = play("--week 1", "a10sa10")
     match each(0..4) {
       0 => first.type_text("q")
-      1 => first.type_text("\x03")
+      1 => first.type_text(ctrl_c)
       2 => first.signal(:hup)
       else => first.signal(:kill)
     }
@@ -85,7 +80,7 @@ test "however a game ends, the next opens on its hand and machine, with nothing 
     expect press(game, "u").contains("There's nothing to undo.")
     page = press(game, "y")
     expect page.count("  begun") == 2 and page.count("not begun") == 3 and page.contains("0 of 15")
-    expect press(game, "\x1b[C\x1b[D\x1b[A\r").contains(bed)
+    expect press(game, "{right}{left}{up}\r").contains(bed)
     expect press(game, "u").contains("Tuesday, week 1")
   })
 }
@@ -132,7 +127,7 @@ test "a hint outlasts an undo and a restart" with scenarios {
     game = play("")
     expect not screen(game).contains("⌂")
     expect press(game, "{quick} \r").contains("1 star, 2 minutes under par")
-    page = press(game, "\x1by")
+    page = press(game, "{escape}y")
     expect page.contains("1 hint        ★☆☆ at 7:06") and page.count("0 hints") == 4
   })
 }
@@ -398,7 +393,7 @@ fn win_without_folder() -> HostProcess {
 
 test "a win that isn't saved says so, and so does quitting" with scenarios {
   at_home(() => {
-    expect parting_lines(win_without_folder(), each("q", "\x03"))
+    expect parting_lines(win_without_folder(), each("q", ctrl_c))
       == ["getting-up: the diary v/X wasn't saved: no such file or folder", advice]
   })
 }
@@ -466,8 +461,8 @@ test "no win and no quitting leaves a change out of the file without saying so" 
     game = play("--week 1 --diary v/X", quick)
 
     // The same keys go to a game that has no file, to know what the diary should hold.
-    var twin = App.new(1, :monday), session = ui.Session.new((80, 24))
-    type_into(edit session, edit twin, quick)
+    var twin = Player.on(first_monday)
+    _ = twin.press(quick)
     var folder = "v", mode = 0o644
     for act in acts + [Act.run] {
       if act is :unplug | :plug_in {
@@ -482,24 +477,19 @@ test "no win and no quitting leaves a change out of the file without saying so" 
       }
 
       shown = press(game, act.keys)
-      type_into(edit session, edit twin, "{act.keys}\x1b")
-      if shown.contains("It works!") and diary_in(folder) != twin.diary {
+      _ = twin.press("{act.keys}{escape}")
+      if shown.contains("It works!") and diary_in(folder) != twin.game.diary {
         expect shown.contains(warning)
       }
 
-      _ = press(game, "\x1b")
+      _ = press(game, escape)
     }
 
-    is_told = parting_lines(game, if is_by_ctrl_c { "\x03" } else { "q" })
+    is_told = parting_lines(game, if is_by_ctrl_c { ctrl_c } else { "q" })
       .any(line => line.contains("wasn't saved"))
-    expect is_told or diary_in(folder) == twin.diary
+    expect is_told or diary_in(folder) == twin.game.diary
     if folder == "v" and mode == 0o644 { expect not is_told }
   })
-}
-
-fn type_into(edit session: ui.Session, edit game: App, keys: Str) {
-  session.send_keys(keys, uses_alt: false)
-  _ = session.render((edit provider) => with ui.View = edit provider { view.show(edit game) })
 }
 
 test "a link into a folder that's away says so, and saving resumes when it's back" with scenarios {

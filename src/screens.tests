@@ -1,33 +1,24 @@
 // Reads the screens of drawn games as a player would, and holds them against the plain model.
-import extra/term_ui as ui
 import extra/tui { Key }
 import ./app { App }
 import ./cards { Card }
 import ./dealer { Day, Week }
 import ./games { expected_job, games }
+import ./keys { down }
 import ./machine { Gadget }
 import ./model { Model, State, clock }
 import ./morning { Morning }
+import ./player { Player, Screen, squeezed }
 import ./report { Report }
-import ./view
 import ./world { Fact }
-
-type Screen { rows: List<Text> }
 
 const goal_row = 12
 const order_row = 13
 const report_rows = 8
 const key_row = 23
-const down = "\x1b[B"
 
 // The column and row of the top shelf in each room.
 const top_shelves = [(11, 2), (46, 2), (46, 7), (11, 7)]
-
-fn press(edit session: ui.Session, edit game: App, keys: Str) -> Screen {
-  session.send_keys(keys, uses_alt: false)
-  frame = session.render((edit provider) => with ui.View = edit provider { view.show(edit game) })
-  Screen { rows: frame.text().lines().map(line => copy line) }
-}
 
 fn Screen.at(self, column: Int, row: Int, width: Int) -> Text {
   var text = ""
@@ -44,8 +35,6 @@ fn Screen.words(self, column: Int, width: Int) -> Text {
     List.filled_by(report_rows, row => @at(column, key_row - report_rows + row, width)).join(" ")
   )
 }
-
-fn squeezed(text: Str) -> Text { text.words().list().join(" ") }
 
 fn letter(game: App, card: Card) -> Text {
   at = game.deal.hand.find(card) else panic("it wasn't dealt")
@@ -87,11 +76,11 @@ fn check_stage(screen: Screen, game: App, model: Model, fired: Size, minute: Int
 }
 
 // Scrolls down the report that's on the screen, and returns all of its words.
-fn read_report(edit session: ui.Session, edit game: App, width: Int) -> Text {
-  var screen = press(edit session, edit game, "")
+fn Player.read_report(edit self, width: Int) -> Text {
+  var screen = @screen()
   var words = screen.words(0, width)
   loop {
-    scrolled = press(edit session, edit game, down)
+    scrolled = @press(down)
     if scrolled == screen { return words }
     words.add(" {scrolled.at(0, key_row - 1, width)}")
     screen = scrolled
@@ -128,31 +117,30 @@ fn verdict_words(game: App, model: Model) -> Text {
   " ★☆☆ 1 star, {pace}. A new best!"
 }
 
-fn check_screens(take game: App) {
+fn check_screens(game: App) {
   (built, hand, job) = (game.built, game.deal.hand, expected_job(game))
   (morning, model) = (Morning.new(built, job), Model.new(built, job))
-  var session = ui.Session.new((80, 24))
-  check_stage(press(edit session, edit game, ""), game, model, 0, 0)
-  check_stage(press(edit session, edit game, " "), game, model, 0, 0)
+  var player = Player(game)
+  check_stage(player.screen(), game, model, 0, 0)
+  check_stage(player.press(" "), game, model, 0, 0)
 
   for step in 0..model.firings.size {
-    screen = press(edit session, edit game, " ")
+    screen = player.press(" ")
     check_stage(screen, game, model, step + 1, model.turns[step].minute)
-    expect read_report(edit session, edit game, 53)
-      == words_of(report.of_step(morning, built, hand, step))
+    expect player.read_report(53) == words_of(report.of_step(morning, built, hand, step))
     expect screen.words(54, 26) == facts_text(model.states[step + 1])
   }
 
-  ending = press(edit session, edit game, " ")
+  ending = player.press(" ")
   check_stage(ending, game, model, model.firings.size, model.end_minute)
-  expect read_report(edit session, edit game, 79)
+  expect player.read_report(79)
     == words_of(report.of_ending(morning, built, hand, job)) + verdict_words(game, model)
 
   // Only a win leads on to the next day.
-  (day, has_won) = (game.deal.day, model.unmet_goals.is_empty())
+  has_won = model.unmet_goals.is_empty()
   expect ending.rows[key_row].contains("next day") == has_won
-  _ = press(edit session, edit game, "\r")
-  expect (game.deal.day != day) == has_won
+  _ = player.press("\r")
+  expect (player.game.deal.day != game.deal.day) == has_won
 }
 
 test "each page shows the true order, times, ticks and report" (week: Week, day: Day) {
@@ -193,8 +181,8 @@ test "whatever key is pressed, nothing is cut off" (
   card = letter(game, game.deal.hand[pick % game.deal.hand.size])
   for opening in [card, "{card}t"] {
     for key in "01234abcdefghijklmnoptuvwxy?\t ".chars {
-      var played = copy game, session = ui.Session.new((80, 24))
-      screen = press(edit session, edit played, "{opening}{key}")
+      var player = Player(game)
+      screen = player.press("{opening}{key}")
       expect screen.rows.filter(row => row.contains("…")) == []
     }
   }
@@ -228,11 +216,11 @@ test "each screen takes the keys that it offers" (week: Week, day: Day) {
   set_time_limit(120s)
   for game in games(week, day, 3) {
     for opening in ["", "a1t", "?", "y", "\t", " ", " \r"] {
-      var played = copy game, session = ui.Session.new((80, 24))
-      _ = press(edit session, edit played, opening)
-      played.clear_notice()
-      offered = press(edit session, edit played, "").offered_keys()
-      taken = session.active_events()
+      var player = Player(game)
+      _ = player.press(opening)
+      player.game.clear_notice()
+      offered = player.screen().offered_keys()
+      taken = player.session.active_events()
       expect not offered.is_empty()
       expect offered.filter(key => not taken.has(:key(key, :plain))) == []
     }
@@ -251,88 +239,85 @@ test "a card that washes him shows all that it needs, in the workshop and among 
     (6, Day.thursday, "i", "buttered", "washed, unbuttered"),
   )
   needs = "him here, {supply}, socks off, trousers off, shirt off, boots off, coat off, hat off"
-  var game = App.new(u32(week), day), session = ui.Session.new((80, 24))
-  expect press(edit session, edit game, card)
-    .words(40, 40)
-    .ends_with("Needs {needs} Changes {rest}")
+  var player = Player(App.new(u32(week), day))
+  expect player.press(card).words(40, 40).ends_with("Needs {needs} Changes {rest}")
 
-  spread = press(edit session, edit game, "\t")
+  spread = player.press("\t")
   needs_column = List.filled_by(key_row, row => spread.at(28, row, 25))
   expect needs_column.join(" ").contains(needs)
 }
 
 // Types the keys, and steps on through the morning until that gadget fires at that time. Returns
 // the report, and the Now panel beside it.
-fn page_at(edit game: App, keys: Str, time: Str, title: Str) -> (Text, Text) {
-  var session = ui.Session.new((80, 24))
-  var screen = press(edit session, edit game, "{keys} ")
+fn page_at(edit player: Player, keys: Str, time: Str, title: Str) -> (Text, Text) {
+  var screen = player.press("{keys} ")
   while not screen.words(0, 53).starts_with("{time} The {title}") {
     expect not screen.rows[order_row + 1].contains("The end")
-    screen = press(edit session, edit game, " ")
+    screen = player.press(" ")
   }
 
-  (read_report(edit session, edit game, 53), screen.words(54, 26))
+  (player.read_report(53), screen.words(54, 26))
 }
 
-fn last_report(edit game: App) -> Text {
-  var session = ui.Session.new((80, 24))
-  _ = press(edit session, edit game, "\r")
-  read_report(edit session, edit game, 79)
+fn last_report(edit player: Player) -> Text {
+  _ = player.press("\r")
+  player.read_report(79)
 }
 
 test "in his socks, the Sponge Wheel only soaks him" {
-  var game = App.new(13, :wednesday)
-  (told, now) = page_at(edit game, "a10j1ab1jf10h2b", "7:08", "Sponge Wheel")
+  var player = Player(App.new(13, :wednesday))
+  (told, now) = page_at(edit player, "a10j1ab1jf10h2b", "7:08", "Sponge Wheel")
   expect told
     == "7:08 The Sponge Wheel misfires, and soaks him!"
       + " • Missing: socks off. The Sock Roller removed that at 7:03."
   expect now == "up, wet, socks on, hot water"
-  expect last_report(edit game).contains("Missing: dry. The Sponge Wheel removed that by misfiring")
+  expect last_report(edit player)
+    .contains("Missing: dry. The Sponge Wheel removed that by misfiring")
 }
 
 test "a wash that misfires names each garment, with the gadget that put it on and the minute" {
-  var wednesday = App.new(13, :wednesday)
+  var wednesday = Player(App.new(13, :wednesday))
   expect page_at(edit wednesday, "a10j1ak1jb1km2bf20h2m", "7:11", "Sponge Wheel").0
     == "7:11 The Sponge Wheel misfires, and soaks him!"
       + " • Missing: socks off. The Sock Roller removed that at 7:03."
       + " • Missing: boots off. The Boot Mallet removed that at 7:05."
       + " • Missing: hat off. The Hat Dropper removed that at 7:09."
 
-  var thursday = App.new(96, :thursday)
+  var thursday = Player(App.new(96, :thursday))
   expect page_at(edit thursday, "a10l1ab1lg20h2b", "7:09", "Sponge Wheel").0
     == "7:09 The Sponge Wheel misfires, and soaks him!"
       + " • Missing: coat off. The Coat Carousel removed that at 7:04."
 }
 
 test "in his socks, the Hungry Cat leaves him buttered" {
-  var game = App.new(6, :thursday)
-  expect page_at(edit game, "k10p1ki1p", "7:03", "Buttering Arm").0.contains("butters him")
-  (told, now) = page_at(edit game, "", "7:06", "Hungry Cat")
+  var player = Player(App.new(6, :thursday))
+  expect page_at(edit player, "k10p1ki1p", "7:03", "Buttering Arm").0.contains("butters him")
+  (told, now) = page_at(edit player, "", "7:06", "Hungry Cat")
   expect told
     == "7:06 The Hungry Cat misfires. • Missing: socks off. The Sock Roller removed that at 7:01."
   expect now == "in bed, buttered, socks on"
 }
 
 test "he can be washed in his earmuffs" {
-  var game = App.new(14, :wednesday)
-  (told, now) = page_at(edit game, "b10a1bc1ag20j2c", "7:06", "Sponge Wheel")
+  var player = Player(App.new(14, :wednesday))
+  (told, now) = page_at(edit player, "b10a1bc1ag20j2c", "7:06", "Sponge Wheel")
   expect told == "7:06 The Sponge Wheel sponges him from ears to toes."
   expect now == "up, earmuffs on, washed, wet"
 }
 
 test "the hints for Tuesday of week 4 wash him before any garment goes on, and win" {
-  var game = App.new(4, :tuesday), session = ui.Session.new((80, 24))
-  for _ in 0..game.deal.hand.size { _ = press(edit session, edit game, "w") }
-  expect press(edit session, edit game, "w").rows[key_row].contains("He smiles")
+  var player = Player(App.new(4, :tuesday))
+  for _ in 0..player.game.deal.hand.size { _ = player.press("w") }
+  expect player.press("w").rows[key_row].contains("He smiles")
 
-  var now = press(edit session, edit game, " ").words(54, 26)
-  for _ in 0..game.deal.hand.size {
+  var now = player.press(" ").words(54, 26)
+  for _ in 0..player.game.deal.hand.size {
     if now.contains("washed") { break }
-    now = press(edit session, edit game, " ").words(54, 26)
+    now = player.press(" ").words(54, 26)
     expect not ["socks", "trousers", "shirt", "boots", "coat", "hat"].any(
       worn => now.contains(worn)
     )
   }
 
-  expect now.contains("washed") and last_report(edit game).contains("It works!")
+  expect now.contains("washed") and last_report(edit player).contains("It works!")
 }

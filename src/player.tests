@@ -1,0 +1,46 @@
+// Types keys into a game and reads its screen, with no terminal and no diary's file.
+import extra/term_ui as ui
+import extra/tui
+import ./app { App }
+import ./dealer { Date }
+import ./keys { first_monday }
+import ./view
+
+pub data Player { game: App, session: ui.Session }
+
+pub fn Player.new(take game: App, size: (Int, Int) = (80, 24)) -> Player {
+  Player { game, session: ui.Session.new(size) }
+}
+
+pub fn Player.on(date: Date, is_lie_in: Bool = false) -> Player {
+  Player(App.new(date.week, date.day, is_lie_in: is_lie_in))
+}
+
+// Returns the screen after these keys are typed.
+pub fn Player.press(edit self, keys: Str) -> Screen {
+  @session.send_keys(keys, uses_alt: false)
+  Screen(@session.render((edit provider) => with ui.View = edit provider { view.show(edit @game) }))
+}
+
+pub fn Player.screen(edit self) -> Screen { @press("") }
+
+// The screen after these keys are typed in a new game, on Monday of week 1.
+pub fn screen_after(keys: Str) -> Screen {
+  var player = Player.on(first_monday)
+  player.press(keys)
+}
+
+pub data Screen { rows: List<Text> }
+
+pub fn Screen.new(frame: tui.Frame) -> Screen {
+  Screen { rows: frame.text().lines().map(line => copy line) }
+}
+
+pub fn Screen.contains(self, text: Str) -> Bool { @rows.any(row => row.contains(text)) }
+
+pub fn Screen.count(self, text: Str) -> Int { @rows.sum(row => row.count(text)) }
+
+// All of its words, however they were wrapped.
+pub fn Screen.prose(self) -> Text { squeezed(@rows.join(" ")) }
+
+pub fn squeezed(text: Str) -> Text { text.words().list().join(" ") }
