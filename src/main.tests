@@ -2,7 +2,9 @@
 import sockets { FakeSignals }
 import system { FakeEnv, FakeLog, FakeStdin, FakeStdout }
 import unix { FakeTerminal }
-import extra/tui
+import ./commands { advice, last_screen, parting_words }
+import ./keys { ctrl_c }
+import ./player { Screen }
 
 with Env = FakeEnv.new(),
   Log = FakeLog.new(),
@@ -22,22 +24,13 @@ test "q quits, and the terminal is put back" {
 
 test "Ctrl-C isn't a success" {
   run_as_written()
-  Stdin.after(1s, "\x03")
+  Stdin.after(1s, ctrl_c)
   expect main() == 130
-}
-
-const advice = "To deal this hand again, run with: "
-const leave_screen = "\x1b[?1049l"
-
-// All that was printed once the terminal had left the game's screen.
-fn parting_words() -> Text {
-  (_, some(after)) = Stdout.out.utf8_lossy().cut_text(leave_screen) else panic("it never left")
-  copy after
 }
 
 test "quitting says how to deal the hand that was in play" {
   run_as_written()
-  (key, code) = each(("q", 0), ("\x03", 130))
+  (key, code) = each(("q", 0), (ctrl_c, 130))
   Env.arguments = ["--week", "7", "--day", "friday"]
   if each(true, false) {
     Stdin.after(1s, "\rsru{key}r")
@@ -46,22 +39,21 @@ test "quitting says how to deal the hand that was in play" {
   }
 
   expect main() == code
-  expect parting_words() == "{advice}--week 8 --day monday\n"
+  expect parting_words(Stdout.out.utf8_lossy()) == "{advice}--week 8 --day monday\n"
 }
 
 // Runs the game, types the keys and quits. Returns its last screen, and the options that it prints.
-fn play_and_quit(arguments: Str, keys: Str) -> (Text, Text) {
+fn play_and_quit(arguments: Str, keys: Str) -> (Screen, Text) {
   Env.arguments = arguments.words().map(word => copy word)
   Stdout.out.clear()
   Stdin.after(1s, keys)
   Stdin.after(2s, "q")
   expect main() == 0
 
-  var pane = tui.Pane.new(80, 24, 0)
-  _ = pane.push(Stdout.out.cut_bytes(leave_screen).0)
-  parting = parting_words()
+  output = Stdout.out.utf8_lossy()
+  parting = parting_words(output)
   options = parting.strip_prefix(advice) else panic("it gave no options")
-  (pane.frame(0).text(), copy options.trim())
+  (last_screen(output), copy options.trim())
 }
 
 test "the options that it prints deal the same hand again" {

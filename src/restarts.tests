@@ -1,66 +1,18 @@
 // These tests run whole games on a simulated machine, one after another and side by side.
 import file_details
 import io
-import extra/tui
 import server/scenarios {
-  HostProcess, becomes_true, main_host, read_file, remove_file, set_disk_fault, start_command, wait,
-  write_file,
+  HostProcess, main_host, read_file, remove_file, set_disk_fault, start_command, wait, write_file,
+}
+import ./commands {
+  at_home, bed, check_refused, diary_a, home_diary, monday_advice, parting_lines, play, press, quit,
+  rug, screen, warning,
 }
 import ./diary { Diary }
 import ./diary_file { DiaryFile }
 import ./keys { clear, ctrl_c, escape, first_monday, left, level, quick, right, slow, up }
 import ./main
 import ./player { Player }
-
-const home_diary = "/home/me/.getting-up-diary"
-const warning = "The diary isn't being saved"
-const run_morning = " \r{escape}"
-const bed = "a Tipping Bed     ←0"
-const rug = "b Roller Rug      ←0"
-
-fn at_home(scene: fn()) {
-  run_as_written()
-  scenarios.run(
-    main.main,
-    autostart: false,
-    settings: ["HOME=/home/me"],
-    files: [("/home/me/.profile", "")],
-    scene,
-  )
-}
-
-fn screen(game: HostProcess) -> Text {
-  var pane = tui.Pane.new(80, 24, 0)
-  _ = pane.push(game.terminal_output().bytes)
-  pane.frame(0).text()
-}
-
-fn press(game: HostProcess, keys: Str) -> Text {
-  game.type_text(keys)
-  wait(2s)
-  screen(game)
-}
-
-// Starts a game, closes the rules and types the keys.
-fn play(arguments: Str, keys: Str = "") -> HostProcess {
-  game = start_command(arguments, has_terminal: true)
-  expect becomes_true(1s, () => screen(game).contains("To begin"))
-  _ = press(game, "\r{keys}")
-  game
-}
-
-fn quit(game: HostProcess) {
-  game.type_text("q")
-  expect game.wait_for_exit(1s) == 0
-}
-
-fn check_refused(reason: Str) {
-  before = read_file(home_diary)
-  game = start_command("--week 5", has_terminal: true)
-  expect game.wait_for_exit(1s) == 1
-  expect game.terminal_output().trim() == "getting-up: can't open the diary {home_diary}: {reason}"
-  expect read_file(home_diary) == before
-}
 
 test "however a game ends, the next opens on its hand and machine, with nothing to undo"
     with scenarios {
@@ -102,10 +54,7 @@ test "the options and the last hand choose where the game opens" with scenarios 
 test "a best outlasts a restart, but a diary that's cut in half is refused" with scenarios {
   at_home(() => {
     quit(
-      play(
-        "--week 1",
-        [slow, level, quick, slow].map(keys => "{clear}{keys}{run_morning}").join(""),
-      )
+      play("--week 1", [slow, level, quick, slow].map(keys => "{clear}{keys} \r{escape}").join(""))
     )
     game = play("")
     expect screen(game).contains("e Revolving Door  ←c 7:20")
@@ -239,10 +188,7 @@ test "a lie-in uses the usual diary, and lasts for one game" with scenarios {
 
     ending = press(game, "b10g2bc20f20h3fd3gi4de4d \r")
     expect ending.contains("7:06 He strolls off") and ending.contains("★★★ 3 stars")
-    quit(game)
-    expect game.terminal_output()
-      .trim()
-      .ends_with("To deal this hand again, run with: --week 1 --day monday")
+    expect parting_lines(game) == [monday_advice]
 
     usual = screen(play(""))
     for text in ["Out by 7:26", bed, "e Revolving Door  ←d 7:06", "best ★★★ at 7:06"] {
@@ -270,12 +216,6 @@ test "--help tells of --lie-in" with scenarios {
     expect help.exit_code == 0
     expect help.stdout.contains("--lie-in      let him sleep ten minutes longer")
   })
-}
-
-// Diary A has three stars on Monday of week 1.
-fn diary_a() -> Text {
-  quit(play("--week 1 --diary A", "{quick} \r"))
-  read_file("A") else panic("it was saved")
 }
 
 // Writes into the file that's there, as `cp` and `>` do.
@@ -367,17 +307,6 @@ test "a file with a diary inside it is refused, and left alone" with scenarios {
   })
 }
 
-const advice = "To deal this hand again, run with: --week 1 --day monday"
-
-// Ends the game by that key, and returns what it printed once the terminal was put back.
-fn parting_lines(game: HostProcess, key: Str = "q") -> List<Text> {
-  game.type_text(key)
-  expect game.wait_for_exit(1s) == if key == "q" { 0 } else { 130 }
-  output = game.terminal_output()
-  (_, some(after)) = output.cut_text("\x1b[?1049l") else panic("it never left the screen")
-  after.lines().map(line => copy line)
-}
-
 fn rename(from: Path, to: Path) { main_host().run_function(() => io.rename(from, to)) }
 
 // Wins just after the diary's folder has gone.
@@ -394,7 +323,7 @@ fn win_without_folder() -> HostProcess {
 test "a win that isn't saved says so, and so does quitting" with scenarios {
   at_home(() => {
     expect parting_lines(win_without_folder(), each("q", ctrl_c))
-      == ["getting-up: the diary v/X wasn't saved: no such file or folder", advice]
+      == ["getting-up: the diary v/X wasn't saved: no such file or folder", monday_advice]
   })
 }
 
@@ -402,7 +331,7 @@ test "if the folder is back by then, quitting saves the win without a word" with
   at_home(() => {
     game = win_without_folder()
     rename("v2", "v")
-    expect parting_lines(game) == [advice]
+    expect parting_lines(game) == [monday_advice]
     expect screen(play("--diary v/X")).contains("best ★★★ at 7:06")
   })
 }
@@ -412,12 +341,13 @@ test "a read-only diary is warned of once there's a win to save" with scenarios 
     quit(play("--week 1 --diary R", quick))
     before = read_file("R")
     main_host().run_function(() => file_details.chmod("R", 0o444))
-    expect parting_lines(play("--diary R")) == [advice]
+    expect parting_lines(play("--diary R")) == [monday_advice]
 
     game = play("--diary R", " \r")
     expect screen(game).contains("★★★ 3 stars")
     expect screen(game).contains("{warning}: access is denied.")
-    expect parting_lines(game) == ["getting-up: the diary R wasn't saved: access is denied", advice]
+    expect parting_lines(game)
+      == ["getting-up: the diary R wasn't saved: access is denied", monday_advice]
     expect read_file("R") == before
   })
 }
@@ -426,7 +356,7 @@ test "with --no-diary, neither a win nor quitting warns" with scenarios {
   at_home(() => {
     game = play("--no-diary --week 1", "{quick} \r")
     expect screen(game).contains("★★★ 3 stars") and not screen(game).contains(warning)
-    expect parting_lines(game) == [advice]
+    expect parting_lines(game) == [monday_advice]
   })
 }
 
@@ -507,7 +437,7 @@ test "a link into a folder that's away says so, and saving resumes when it's bac
     expect press(game, "b10").contains("{warning}: no such file or folder.")
     rename("u2", "u")
     expect not press(game, "c20").contains(warning)
-    expect parting_lines(game) == [advice]
+    expect parting_lines(game) == [monday_advice]
     expect main_host().run_function(() => file_details.link_target("L")) == "u/D".bytes
     expect screen(play("--diary L")).count("⌂") == 3
   })
