@@ -4,7 +4,6 @@
 // hand, and wins it by hints. Then it plays on a diary of 1,000 hands, beside a second game, and is
 // killed.
 import exec
-import net
 import settings
 import tasks
 import extra/tui
@@ -12,15 +11,11 @@ import /src/dealer { Day, Deal }
 import /src/diary { Diary }
 import /src/diary_file { DiaryFile }
 
-// Plays the program's output on `screen`, which is a terminal emulator, until that shows `text`.
-fn wait_for(terminal: net.Conn, edit screen: tui.Pane, text: Str) {
-  while not screen.frame(0).text().contains(text) {
-    output = tasks.limit_waits(10s, () => terminal.next()) catch _ { none }
-    _ = screen.push(output else panic("it didn't show {text}, but {screen.frame(0).text()}"))
-  }
-}
+// A running game. Its output is played on `screen`, which is a terminal emulator.
+type Game { child: exec.Child, screen: tui.Pane }
 
-fn start_game() -> exec.Child {
+// The screen can be made wider than the game's terminal, so that a long message isn't wrapped.
+fn Game.start(screen_columns: Int = 80) -> Game {
   program = settings.program("PROGRAM") else panic("PROGRAM isn't set")
   options = exec.Start {
     input: :terminal,
@@ -33,48 +28,69 @@ fn start_game() -> exec.Child {
   }
 
   :started(child) = exec.start(program, options) else panic("it didn't start")
-  child
+  Game { child, screen: tui.Pane.new(screen_columns, 24, 0) }
+}
+
+fn Game.shown(self) -> Text { @screen.frame(0).text() }
+
+fn Game.type_keys(self, keys: Str) {
+  terminal = Exec.stream(@child, :input) else panic("it has no terminal")
+  terminal.add(keys.bytes)
+}
+
+// Plays the next piece of its output on the screen. Returns false if there's no more.
+fn Game.read_output(edit self) -> Bool {
+  terminal = Exec.stream(@child, :input) else panic("it has no terminal")
+  output = tasks.limit_waits(10s, () => terminal.next()) else return false
+  _ = @screen.push(output)
+  true
+}
+
+fn Game.wait_for(edit self, text: Str) {
+  while not @shown().contains(text) {
+    has_more = @read_output() catch _ { false }
+    if not has_more { panic("it didn't show {text}, but {@shown()}") }
+  }
+}
+
+// Types the keys, and waits until the screen shows `text`.
+fn Game.press(edit self, keys: Str, text: Str) {
+  @type_keys(keys)
+  @wait_for(text)
+}
+
+// Returns the lines that the game leaves on the screen.
+fn Game.quit(edit self) -> List<Text> {
+  @press("q", "To deal this hand again, run with: --week ")
+
+  // Read to the end, since it can't end while the terminal's buffer is full.
+  while @read_output() {}
+  if not exec.wait_for_end(@child) is :exited(0) { panic("it didn't end cleanly") }
+  @shown().trim().lines().map(line => copy line)
 }
 
 // Only the built program's runtime has advice of its own to give about a link.
 fn play_on_link_to_nowhere() {
   _ = exec.output("ln -s drive/diary .getting-up-diary", timeout: 10s)
-  child = start_game()
-  terminal = Exec.stream(child, :input) else panic("it has no terminal")
-  var screen = tui.Pane.new(80, 24, 0)
-  wait_for(terminal, edit screen, "To begin")
-  terminal.add("\r".bytes)
-  wait_for(terminal, edit screen, "isn't being saved: no such file or folder.")
-  terminal.add("q".bytes)
-  while tasks.limit_waits(10s, () => terminal.next()) is some(output) { _ = screen.push(output) }
-  parting = screen.frame(0).text().trim().lines().map(line => copy line)
+  var game = Game.start()
+  game.wait_for("To begin")
+  game.press("\r", "isn't being saved: no such file or folder.")
+  parting = game.quit()
   if parting.size != 2 or not parting[0].ends_with("wasn't saved: no such file or folder") {
     panic("it left with {parting}")
   }
 
-  if not exec.wait_for_end(child) is :exited(0) { panic("it didn't end cleanly") }
   _ = exec.output("rm .getting-up-diary", timeout: 10s)
 }
 
 fn win_a_friday() {
-  child = start_game()
-  terminal = Exec.stream(child, :input) else panic("it has no terminal")
-  var screen = tui.Pane.new(80, 24, 0)
-  wait_for(terminal, edit screen, "Getting Up Machine")
-  terminal.add("\ra10".bytes)
-  wait_for(terminal, edit screen, "a Tipping Bed     ←0 7:02")
-  terminal.add("ssss".bytes)
-  wait_for(terminal, edit screen, "Friday, week")
-  terminal.add("{"w".repeat(16)} \r".bytes)
-  wait_for(terminal, edit screen, "It works!")
-  terminal.add("\r".bytes)
-  wait_for(terminal, edit screen, "Monday, week")
-  terminal.add("q".bytes)
-  wait_for(terminal, edit screen, "To deal this hand again, run with: --week ")
-
-  // Read to the end, since it can't end while the terminal's buffer is full.
-  while tasks.limit_waits(10s, () => terminal.next()) is not none {}
-  if not exec.wait_for_end(child) is :exited(0) { panic("it didn't end cleanly") }
+  var game = Game.start()
+  game.wait_for("Getting Up Machine")
+  game.press("\ra10", "a Tipping Bed     ←0 7:02")
+  game.press("ssss", "Friday, week")
+  game.press("{"w".repeat(16)} \r", "It works!")
+  game.press("\r", "Monday, week")
+  _ = game.quit()
 }
 
 fn write_large_diary() {
@@ -94,38 +110,26 @@ fn write_large_diary() {
 
 fn play_on_large_diary() {
   began = Clock.monotonic()
-  child = start_game()
-  terminal = Exec.stream(child, :input) else panic("it has no terminal")
-  var screen = tui.Pane.new(80, 24, 0)
-  wait_for(terminal, edit screen, "To begin")
+  var game = Game.start()
+  game.wait_for("To begin")
   opened = Clock.monotonic()
   if opened - began > 1s { panic("it took {opened - began} to open") }
 
   // Each of these 50 keys is a change to save.
-  terminal.add("\r{"xu".repeat(25)}y".bytes)
-  wait_for(terminal, edit screen, "15 of 15 stars")
+  game.press("\r{"xu".repeat(25)}y", "15 of 15 stars")
   Console.print("opened in {opened - began}, and took {(Clock.monotonic() - opened) / 50} a key")
 
-  terminal.add("ys".bytes)
-  wait_for(terminal, edit screen, "Monday, week 200")
-  terminal.add("b10{"xu".repeat(500)}".bytes)
-  check_next_game_shows(["another running game has it"])
-  _ = Exec.signal(child, :kill, false)
-  _ = exec.wait_for_end(child)
-  check_next_game_shows(["To begin", "Monday, week 200"])
-}
+  // It's still saving these keys while a second game starts, and when it's killed.
+  game.press("ys", "Monday, week 200")
+  game.type_keys("b10{"xu".repeat(500)}")
+  var second = Game.start(screen_columns: 120)
+  second.wait_for("another running game has it")
+  _ = Exec.signal(game.child, :kill, false)
+  _ = exec.wait_for_end(game.child)
 
-// Starts another game, and presses Enter to get from each text to the next.
-fn check_next_game_shows(texts: [Str]) {
-  child = start_game()
-  terminal = Exec.stream(child, :input) else panic("it has no terminal")
-  var screen = tui.Pane.new(120, 24, 0)
-  for at, text in texts {
-    if at > 0 { terminal.add("\r".bytes) }
-    wait_for(terminal, edit screen, text)
-  }
-
-  _ = take child
+  var next = Game.start()
+  next.wait_for("To begin")
+  next.press("\r", "Monday, week 200")
 }
 
 fn main() {
