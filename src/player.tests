@@ -3,8 +3,10 @@ import extra/term_ui as ui
 import extra/tui
 import ./app { App }
 import ./dealer { Date }
-import ./keys { first_monday }
+import ./keys { escape, first_monday }
 import ./view
+
+pub const smile = "He smiles in his sleep. Press Space to run it."
 
 pub data Player { game: App, session: ui.Session }
 
@@ -23,6 +25,14 @@ pub fn Player.press(edit self, keys: Str) -> Screen {
 }
 
 pub fn Player.screen(edit self) -> Screen { @press("") }
+
+// Types the keys, runs the morning and returns to the workshop. Returns the line below the last
+// page's headline.
+pub fn Player.verdict_after(edit self, keys: Str) -> Text {
+  ending = @press("{keys} \r")
+  _ = @press(escape)
+  ending.rows[16].trim()
+}
 
 // The screen after these keys are typed in a new game, on Monday of week 1.
 pub fn screen_after(keys: Str) -> Screen {
