@@ -1,5 +1,8 @@
-// A game with --lie-in. rules_page.tests has its rules page, and main.tests has the option itself.
+// A game with --lie-in. rules_page.tests has its rules page, and main.tests has how the option is
+// read.
+import server/scenarios
 import ./app { App }
+import ./commands { at_home, bed, monday_advice, parting_lines, play, press, quit, screen }
 import ./keys { first_friday, first_monday, just_after_lie_in, just_in_lie_in, left, up }
 import ./player { Player, smile }
 
@@ -34,6 +37,27 @@ test "a lie-in outlasts a redeal, an undo and the diary's page" {
   expect player.press("u").contains("Out by 7:25")
   thursday = player.press("y{up}\r")
   expect thursday.contains("Thursday, week 1 (lie-in)") and thursday.contains("Out by 7:24")
+}
+
+test "a lie-in uses the usual diary, and lasts for one game" with scenarios {
+  at_home(() => {
+    quit(play("--week 1", "a10"))
+    game = play("--lie-in")
+    for text in ["Monday, week 1 (lie-in)", bed, "Out by 7:36"] {
+      expect screen(game).contains(text)
+    }
+
+    ending = press(game, "b10g2bc20f20h3fd3gi4de4d \r")
+    expect ending.contains("7:06 He strolls off") and ending.contains("★★★ 3 stars")
+    expect parting_lines(game) == [monday_advice]
+
+    usual = screen(play(""))
+    for text in ["Out by 7:26", bed, "e Revolving Door  ←d 7:06", "best ★★★ at 7:06"] {
+      expect usual.contains(text)
+    }
+
+    expect not usual.contains("lie-in")
+  })
 }
 
 test "a machine that gets him out in a lie-in's last minute draws a smile, and works" {
@@ -82,4 +106,12 @@ test "without a lie-in, nothing speaks of one, and he wakes at the usual time" {
   }
 
   expect player.screen().contains("7:16 Time is up. He wakes by himself, in the Kitchen.")
+}
+
+test "--help tells of --lie-in" with scenarios {
+  at_home(() => {
+    help = scenarios.run_command("--help")
+    expect help.exit_code == 0
+    expect help.stdout.contains("--lie-in      let him sleep ten minutes longer")
+  })
 }
