@@ -1,9 +1,22 @@
 import ./games { expected_job, games }
 import ./model { Model }
 import ./morning { Job }
+import ./player { smile }
 
 fn wins(state: App) -> Bool {
   Morning.new(state.built, state.deal.job).ending(state.deal.job) is :success
+}
+
+fn check_hint(game: App) {
+  var hinted = copy game
+  hinted.take_hint()
+  if Model.new(game.built, expected_job(game)).unmet_goals.is_empty() {
+    expect hinted == App { ..game, notice: smile }
+  } else {
+    expect hinted.notice.starts_with("He mumbles") and hinted.built != game.built
+    hinted.undo()
+    expect hinted.built == game.built
+  }
 }
 
 test "hints turn any machine into one that wins" (day: Day, moves: List<(u8, Place, u8)>) {
@@ -18,19 +31,7 @@ test "hints turn any machine into one that wins" (day: Day, moves: List<(u8, Pla
   for _ in hand { state.take_hint() }
   expect wins(state)
   state.take_hint()
-  expect state.notice == "He smiles in his sleep. Press Space to run it."
-}
-
-fn check_hint(game: App) {
-  var hinted = copy game
-  hinted.take_hint()
-  if Model.new(game.built, expected_job(game)).unmet_goals.is_empty() {
-    expect hinted == App { ..game, notice: "He smiles in his sleep. Press Space to run it." }
-  } else {
-    expect hinted.notice.starts_with("He mumbles") and hinted.built != game.built
-    hinted.undo()
-    expect hinted.built == game.built
-  }
+  expect state.notice == smile
 }
 
 test "a hint changes a machine just when it wouldn't win" (week: Week, day: Day) {
@@ -88,19 +89,24 @@ test "undo brings back a machine after a new deal" {
   expect (state.deal, state.built, state.selected) == (before.deal, before.built, before.selected)
 }
 
+test "the diary follows an undo" {
+  var state = App.new(1, :monday)
+  state.lay(:bedroom)
+  laid = state.diary
+  state.tie(:clock)
+  state.next_day()
+  expect state.diary.last_played?.day == Day.tuesday
+  state.undo()
+  state.undo()
+  expect state.diary == laid
+}
+
 test "the days go round, even in the last week" {
   var state = App.new(u32.max_value(), :thursday)
   state.next_day()
   expect (state.deal.week, state.deal.day) == (u32.max_value(), :friday)
   state.next_day()
   expect (state.deal.week, state.deal.day) == (0, :monday)
-}
-
-test "a change to the machine ends the morning that was being watched" {
-  var state = App.new(1, :monday)
-  state.start_morning()
-  state.take_hint()
-  expect state.mode is :building
 }
 
 test "coming to a hand in any way brings back its machine" {
@@ -122,14 +128,9 @@ test "coming to a hand in any way brings back its machine" {
   expect state.built == first.built
 }
 
-test "the diary follows an undo" {
+test "a change to the machine ends the morning that was being watched" {
   var state = App.new(1, :monday)
-  state.lay(:bedroom)
-  laid = state.diary
-  state.tie(:clock)
-  state.next_day()
-  expect state.diary.last_played?.day == Day.tuesday
-  state.undo()
-  state.undo()
-  expect state.diary == laid
+  state.start_morning()
+  state.take_hint()
+  expect state.mode is :building
 }

@@ -13,6 +13,20 @@ with Env = FakeEnv.new(),
   Stdout, Console = FakeStdout.new(),
   Terminal = FakeTerminal.new()
 
+// Runs the game, types the keys and quits. Returns its last screen, and the options that it prints.
+fn play_and_quit(arguments: Str, keys: Str) -> (Screen, Text) {
+  Env.arguments = arguments.words().map(word => copy word)
+  Stdout.out.clear()
+  Stdin.after(1s, keys)
+  Stdin.after(2s, "q")
+  expect main() == 0
+
+  output = Stdout.out.utf8_lossy()
+  parting = parting_words(output)
+  options = parting.strip_prefix(advice) else panic("it gave no options")
+  (last_screen(output), copy options.trim())
+}
+
 test "q quits, and the terminal is put back" {
   // If the q were lost, the program would rightly keep running.
   run_as_written()
@@ -28,6 +42,20 @@ test "Ctrl-C isn't a success" {
   expect main() == 130
 }
 
+test "the terminal is put back after SIGTERM" {
+  run_as_written()  // If the signal were lost, the program would rightly keep running.
+  Signals.after(1s, :term)
+  _ = main()
+  expect Terminal.mode is :normal and Signals.exit_signal == :term
+  expect not Stdout.out.contains(advice)
+}
+
+test "it says so if there's no terminal" {
+  Terminal.attached = false
+  expect main() == 1 and Log.lines.any(line => line.contains("can't use the terminal"))
+  expect not Stdout.out.contains(advice)
+}
+
 test "quitting says how to deal the hand that was in play" {
   run_as_written()
   (key, code) = each(("q", 0), (ctrl_c, 130))
@@ -40,20 +68,6 @@ test "quitting says how to deal the hand that was in play" {
 
   expect main() == code
   expect parting_words(Stdout.out.utf8_lossy()) == "{advice}--week 8 --day monday\n"
-}
-
-// Runs the game, types the keys and quits. Returns its last screen, and the options that it prints.
-fn play_and_quit(arguments: Str, keys: Str) -> (Screen, Text) {
-  Env.arguments = arguments.words().map(word => copy word)
-  Stdout.out.clear()
-  Stdin.after(1s, keys)
-  Stdin.after(2s, "q")
-  expect main() == 0
-
-  output = Stdout.out.utf8_lossy()
-  parting = parting_words(output)
-  options = parting.strip_prefix(advice) else panic("it gave no options")
-  (last_screen(output), copy options.trim())
 }
 
 test "the options that it prints deal the same hand again" {
@@ -77,20 +91,6 @@ test "with no home folder, quitting says on standard error that the diary wasn't
   run_as_written()
   expect play_and_quit("--week 1", "\ra10").1 == "--week 1 --day monday"
   expect Log.lines == ["getting-up: the diary wasn't saved: there's no home folder"]
-}
-
-test "the terminal is put back after SIGTERM" {
-  run_as_written()  // If the signal were lost, the program would rightly keep running.
-  Signals.after(1s, :term)
-  _ = main()
-  expect Terminal.mode is :normal and Signals.exit_signal == :term
-  expect not Stdout.out.contains(advice)
-}
-
-test "it says so if there's no terminal" {
-  Terminal.attached = false
-  expect main() == 1 and Log.lines.any(line => line.contains("can't use the terminal"))
-  expect not Stdout.out.contains(advice)
 }
 
 test "a bad option prints nothing on standard output" {
