@@ -13,55 +13,6 @@ test "a hand of any week wins, and has no card twice" (week: Week, day: Day) {
   for step in 0..morning.fired_count() { expect morning.worked(step) }
 }
 
-test "a week always brings the same hand, and another week a different one" {
-  expect Deal.new(1, :friday) == Deal.new(1, :friday)
-  expect Deal.new(1, :friday).hand != Deal.new(2, :friday).hand
-}
-
-test "the dealer's machine washes him before any garment goes on" (week: Week) {
-  set_time_limit(120s)
-  deal = Deal.new(week, each(Day.tuesday, Day.friday))
-  worlds = Morning.new(deal.solution, deal.job).worlds
-  washed = worlds.find_where(now => now.has(:washed)) else panic("he's never washed")
-  for garment in [Fact.socks, :trousers, :shirt, :boots, :coat, :hat] {
-    expect not worlds[..washed + 1].any(now => now.has(garment))
-  }
-}
-
-// The digest is from the game as it was while he could still be washed in his socks.
-test "the days without a wash keep their hands and time limits" {
-  set_time_limit(120s)
-  var dealt = ""
-  for week in 0..30 {
-    for day in [Day.monday, :wednesday, :thursday] {
-      deal = Deal.new(u32(week), day)
-      dealt.add("{day.name} {week} {deal.job.last_minute} {deal.hand}\n")
-    }
-  }
-
-  expect codec.hex(sha256.sha256(dealt))
-    == "d5e82fe0be77152be1383616f86dc07c895ebdca9202b4b1405fe0ec234cbb9e"
-}
-
-test "on Monday there's time for a single chain, and no card is spare" (week: Week) {
-  deal = Deal.new(week, :monday)
-  expect deal.hand.sum(card => card.delay()) <= deal.job.last_minute
-  expect deal.hand.all(card => deal.solution.shelf_of(card) is not none)
-}
-
-test "every card in the deck gets used" {
-  var used = Set<Card>()
-  for week in 0..25 {
-    for day in Day.all {
-      for slot in Deal.new(u32(week), day).solution.shelves {
-        if slot is some(gadget) { used.add(gadget.card) }
-      }
-    }
-  }
-
-  expect Card.all.filter(card => not used.has(card)) == []
-}
-
 test "the dealer's check rejects a card from outside the hand, and a machine that's too slow" {
   built = chain(good_layout)
   hand = good_layout.map(((card, _)) => card)
@@ -86,18 +37,52 @@ test "a player can build the dealer's machine by laying and tying" (week: Week, 
   expect built == solution
 }
 
+test "the dealer's machine washes him before any garment goes on" (week: Week) {
+  set_time_limit(120s)
+  deal = Deal.new(week, each(Day.tuesday, Day.friday))
+  worlds = Morning.new(deal.solution, deal.job).worlds
+  washed = worlds.find_where(now => now.has(:washed)) else panic("he's never washed")
+  for garment in [Fact.socks, :trousers, :shirt, :boots, :coat, :hat] {
+    expect not worlds[..washed + 1].any(now => now.has(garment))
+  }
+}
+
+test "on Monday there's time for a single chain, and no card is spare" (week: Week) {
+  deal = Deal.new(week, :monday)
+  expect deal.hand.sum(card => card.delay()) <= deal.job.last_minute
+  expect deal.hand.all(card => deal.solution.shelf_of(card) is not none)
+}
+
+test "every card in the deck gets used" {
+  var used = Set<Card>()
+  for week in 0..25 {
+    for day in Day.all {
+      for slot in Deal.new(u32(week), day).solution.shelves {
+        if slot is some(gadget) { used.add(gadget.card) }
+      }
+    }
+  }
+
+  expect Card.all.filter(card => not used.has(card)) == []
+}
+
+test "a week always brings the same hand, and another week a different one" {
+  expect Deal.new(1, :friday) == Deal.new(1, :friday)
+  expect Deal.new(1, :friday).hand != Deal.new(2, :friday).hand
+}
+
 // A diary names a hand by its week and day, so a change to the dealer would cost players their
 // bests.
-test "every day keeps its hands, time limits and pars" {
+test "the first thirty weeks keep their hands, time limits and pars" {
   set_time_limit(120s)
   var dealt = ""
-  for week in 0..10 {
+  for week in 0..30 {
     for day in Day.all {
       deal = Deal.new(u32(week), day)
-      dealt.add("{deal.par()} {deal.job.last_minute} {deal.hand}\n")
+      dealt.add("{day.name} {week} {deal.par()} {deal.job.last_minute} {deal.hand}\n")
     }
   }
 
   expect codec.hex(sha256.sha256(dealt))
-    == "50c28bbd18e64e0adf7d87621d48df59906f1e5979712b30ebc1527ae47a76ea"
+    == "35abeaddebc48c36b146c469a3f1d4b26a702c2c2d54ecd8ec78de3b545e227a"
 }
