@@ -5,7 +5,8 @@ import file_details
 import system { FsError }
 import server/scenarios { HostProcess, main_host, read_file, set_disk_fault, wait, write_file }
 import ./commands {
-  at_home, bed, monday_advice, parting_lines, play, press, quit, rug, screen, warning,
+  at_home, bed, monday_advice, parting_lines, parting_words, play, press, quit, rug, screen,
+  warning,
 }
 import ./keys { clear, ctrl_c, escape, first_friday, first_monday, just_in_lie_in, quick, slow }
 import ./main
@@ -73,6 +74,20 @@ test "even a win with no stars warns that the diary isn't being saved" {
   player.game.set_why_unsaved("the disk is full")
   ending = player.press("{just_in_lie_in} \r")
   expect ending.contains("No stars") and ending.contains("isn't being saved: the disk is full.")
+}
+
+test "a lost morning's pages don't warn, and nor does a signal" with scenarios {
+  at_home(() => {
+    game = play("--week 1 --diary nowhere/X", "a10")
+    expect screen(game).contains("{warning}: no such file or folder.")
+    expect not press(game, " ").contains(warning)
+    ending = press(game, "\r")
+    expect ending.contains("7:27 Time is up. He wakes by himself, in the Bedroom.")
+    expect not ending.contains(warning)
+    game.signal(:term)
+    expect game.wait_for_exit(1s) == 128 + 15
+    expect parting_words(game.terminal_output()).is_empty()
+  })
 }
 
 test "with no home folder, play goes on unsaved" with scenarios {

@@ -2,7 +2,7 @@
 import io
 import server/scenarios { main_host, read_file, remove_file, set_disk_fault, wait, write_file }
 import ./commands {
-  at_home, bed, diary_a, home_diary, parting_lines, play, press, quit, screen, warning,
+  advice, at_home, bed, diary_a, home_diary, parting_lines, play, press, quit, screen, warning,
 }
 
 // Writes into the file that's there, as `cp` and `>` do.
@@ -25,6 +25,17 @@ test "a backup that's copied over the diary during play is left alone, with a wa
       == "getting-up: the diary X wasn't saved: another diary has taken its place"
     expect read_file("X") == backup
     expect screen(play("--week 1 --diary X")).contains("best ★★★ at 7:06")
+  })
+}
+
+test "a backup that's copied in draws no warning if nothing changes afterward" with scenarios {
+  at_home(() => {
+    backup = diary_a()
+    game = play("--week 2 --diary X", "a10")
+    copy_into("X", backup)
+    expect not press(game, "b").contains(warning)
+    expect parting_lines(game) == ["{advice}--week 2 --day monday"]
+    expect read_file("X") == backup
   })
 }
 

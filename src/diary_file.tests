@@ -140,6 +140,24 @@ test "a diary that turns up during play isn't written over" {
   expect DiaryFile.open("disk/diary").saved == large
 }
 
+test "a diary that's moved aside stays locked, while another that's in its place is refused" {
+  var file = DiaryFile.open("diary")
+  file.save("diary", small)
+  io.rename("diary", "aside")
+  io.save("diary", encode(large))
+  expect file.save("diary", small) fails Unusable(:replaced)
+  expect DiaryFile.open("diary") succeeds
+  expect DiaryFile.open("aside") fails Unusable(:in_use)
+}
+
+test "a diary that can't be read for a while stays locked" {
+  var file = DiaryFile.open("diary")
+  file_details.chmod("diary", 0o200)
+  expect file.save("diary", small) fails io.Error { reason: :denied, .. }
+  file_details.chmod("diary", 0o644)
+  expect DiaryFile.open("diary") fails Unusable(:in_use)
+}
+
 test "a power cut after a failed write or sync leaves the diary as it read" {
   write(small)
   check_broken_save(each(sample(0), sample(72)), each(0, 1), none)

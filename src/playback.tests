@@ -1,5 +1,5 @@
 // Stepping through a morning. screens.tests holds each of its pages against the model.
-import ./keys { down, escape, first_monday, left, slow }
+import ./keys { backspace, down, escape, first_monday, left, right, slow }
 import ./player { Player, screen_after }
 
 test "Space steps through the morning, and the left arrow steps back" {
@@ -10,6 +10,14 @@ test "Space steps through the morning, and the left arrow steps back" {
   expect second.contains("Clock 7:04") and not second.contains("7:05✓")
   expect screen_after("{slow}    {left}") == second
   expect screen_after("{slow} {left}") == screen_after("{slow} ")
+}
+
+test "the right arrow steps on too, and Backspace steps back" {
+  var player = Player.on(first_monday)
+  third = player.press("a10g1af1g {right.repeat(3)}")
+  expect third.contains("Step 3 of 3") and third.contains("7:05 The Trouser Hoist misfires.")
+  second = player.press(backspace)
+  expect second.contains("Step 2 of 3") and second.contains("Clock 7:03")
 }
 
 test "Enter skips to the end, and stepping stops there" {

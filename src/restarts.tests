@@ -1,6 +1,8 @@
 // What one game leaves for the next.
+import codec
+import sha256
 import server/scenarios { read_file, start_command, wait, write_file }
-import ./commands { at_home, bed, check_refused, home_diary, play, press, quit, screen }
+import ./commands { at_home, bed, check_refused, diary_a, home_diary, play, press, quit, screen }
 import ./keys { clear, ctrl_c, escape, left, level, quick, right, slow, up }
 
 test "however a game ends, the next opens on its hand and machine, with nothing to undo"
@@ -67,6 +69,26 @@ test "a hint outlasts an undo and a restart" with scenarios {
     expect press(game, "{quick} \r").contains("1 star, 2 minutes under par")
     page = press(game, "{escape}y")
     expect page.contains("1 hint        ★☆☆ at 7:06") and page.count("0 hints") == 4
+  })
+}
+
+test "a diary is saved as the same bytes as ever" with scenarios {
+  at_home(() => {
+    saved = diary_a()
+    expect saved.size == 415 and saved.starts_with("getting-up-diary 3b2c1aeb ")
+    expect codec.hex(sha256.sha256(saved))
+      == "84ccf96be984ce1f6065219b18efd1f99c7eff2acc69035a9c37007b207dd6ac"
+  })
+}
+
+test "a diary with blank lines after it opens, and keeps them if nothing changes" with scenarios {
+  at_home(() => {
+    padded = diary_a() + "\n\n"
+    write_file("E", padded)
+    game = play("--diary E")
+    expect screen(game).contains("Par 7:08, best ★★★ at 7:06")
+    quit(game)
+    expect read_file("E") == padded
   })
 }
 

@@ -1,13 +1,13 @@
 // The page of rules that a game opens on, and that ? brings back.
 import ./app { App }
 import ./dealer { Day }
-import ./keys { first_friday, first_monday, just_in_lie_in, keys_to_build, slow }
+import ./keys { escape, first_friday, first_monday, just_in_lie_in, keys_to_build, slow }
 import ./player { Player, screen_after }
 
-test "the rules fit on the screen, and Enter closes them" {
+test "the rules fit on the screen, and Enter, Space, Esc or ? closes them" {
   expect screen_after("?").contains("A gadget fires once")
     and screen_after("?").contains("To begin, try")
-  expect screen_after("a10?\r") == screen_after("a10")
+  expect screen_after("a10?" + each("\r", " ", escape, "?")) == screen_after("a10")
 }
 
 test "the keys that the rules suggest do what they say, from that page" {

@@ -1,7 +1,7 @@
 // The workshop's panels and keys. stars.tests has v, and app.tests has more on hints and undo.
 import ./dealer { Day }
-import ./keys { down, escape, keys_to_build, left, right, slow, up }
-import ./player { Player, screen_after, smile }
+import ./keys { down, escape, first_monday, keys_to_build, left, right, slow, up }
+import ./player { Player, key_row, order_row, screen_after, smile, squeezed }
 
 test "the workshop shows the goal, the hand and the selected card" {
   shown = screen_after("i")
@@ -20,9 +20,9 @@ test "all of every card's face fits in the workshop" (week: u8, day: Day) {
   }
 }
 
-test "Tab spreads the cards out, and puts them away" {
+test "Tab spreads the cards out, and Tab, Space, Esc or Enter puts them away" {
   expect screen_after("\t").contains("h Toaster          4 3     nothing                   toast")
-  expect screen_after("\t\t") == screen_after("")
+  expect screen_after("\t" + each("\t", " ", escape, "\r")) == screen_after("")
 }
 
 test "the arrows move through the hand, and stop at its ends" {
@@ -37,6 +37,15 @@ test "laying a card asks for its trigger, among those in reach" {
   expect screen_after("a10b2a").contains("b Roller Rug      ←a 7:04")
   expect screen_after("a1{escape}").contains("a Tipping Bed     ←? idle")
   expect screen_after("a10b2at0").contains("b Roller Rug      ←0 7:02")
+}
+
+test "w, v, y and u do nothing while a trigger is being chosen, and Enter leaves it for later" {
+  var player = Player.on(first_monday)
+  asking = player.press("a1")
+  expect asking.rows[key_row].trim() == "What sets it off?  0  Esc later"
+  for key in "wvyu".chars { expect player.press("{key}") == asking }
+  expect player.press("\r").contains("a Tipping Bed     ←? idle")
+  expect player.press("y").prose().contains("Monday 7:08 0 hints begun")
 }
 
 test "a refused move says why, until the next key" {
@@ -57,6 +66,13 @@ test "the order of gadgets in one minute is shown, and can be changed" {
   expect screen_after("a10f10b1a").contains("Order        a,f › b")
   expect screen_after("a10f10-b1a").contains("Order        f,a › b")
   expect screen_after("a10f10-+b1a").contains("Order        a,f › b")
+}
+
+test "= moves a card down a shelf, as + does" {
+  var player = Player.on(first_monday)
+  for (typed, order) in [("a10f10", "a,f"), ("-", "f,a"), ("=", "a,f")] {
+    expect squeezed(player.press(typed).rows[order_row]) == "Order {order}"
+  }
 }
 
 test "x takes a card back" {
