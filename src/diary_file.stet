@@ -1,21 +1,13 @@
-// Keeps the diary in a file, which one game at a time may have.
+// Settles who has the diary's file. One game at a time may, and it never saves over what something
+// else has put there.
 //
 // The lock is on the file itself, so it holds under any name for the file, and the game needs no
-// access to the folder. But io.save would put a new, unlocked file in its place. So a save writes
-// in place, in an order that always leaves a whole copy of the diary: see `overwrite`.
-import bytes
-import codec
-import crc
+// access to the folder.
+part overwrite
+
 import io
 import ./diary { Diary }
-
-const mark = "getting-up-diary "
-
-// A line is the mark, a checksum and a body in base64.
-const header_shape = "{mark}######## "
-const base64_digits = ascii_set_where(c => c is 'A'..='Z' | 'a'..='z' | '0'..='9' | '+' | '/' | '=')
-
-const sector_size = 512
+import ./diary_format { begins_as_diary, decode, encode }
 
 pub table Unusable | reason: LogLine {
   not_a_diary      | "it isn't a diary"
@@ -60,7 +52,7 @@ fn DiaryFile.take_over(edit self, path: Path) -> Diary {
   }
 
   {
-    found = decode(io.read(path))
+    found = diary_from(io.read(path))
     @refuse_if_foreign(found)
     found
   } catch Unusable(problem) {
@@ -109,111 +101,10 @@ fn lock_and_read(file: io.File, is_shared: Bool) -> Diary {
     fail Unusable.in_use
   }
 
-  decode(file.read_all())
+  diary_from(file.read_all())
 }
 
-// Adds a spare copy of the line at the end of the file, out of the way of the one that's then
-// written at the start. Between saves, the file is just that one line. Until then, zeros set it
-// apart from the rest, which tells what a save left from a player's text.
-fn overwrite(path: Path, line: [u8]) {
-  file = io.open_to_write(path, create: false)
-  size = file.size()
-  gap = "\x00".repeat(max(line.size - size, 0) + 1)
-  spare = concat([gap, "\n", line])
-  {
-    file.write_at(size, spare)
-    file.sync()
-  } catch e {
-    // A handle whose sync has failed can't resize its file.
-    reopened = io.open_to_write(path, create: false)
-    reopened.resize(size)
-    reopened.sync()
-    fail e
-  }
-
-  fail_unless_sized(file, size + spare.size)
-
-  // The zero is needed if a power cut undoes the resize.
-  file.write_at(0, concat([line, "\x00"]))
-  file.sync()
-  fail_unless_sized(file, size + spare.size)
-  file.resize(line.size)
+fn diary_from(contents: [u8]) -> Diary {
+  if decode(contents) is some(kept) { return kept }
+  fail if begins_as_diary(contents) { Unusable.damaged } else { Unusable.not_a_diary }
 }
-
-// A sync can take long enough for something else to write the file meanwhile.
-fn fail_unless_sized(file: io.File, size: Int) {
-  if file.size() != size { fail file.error(:changed) }
-}
-
-fn encode(kept: Diary) -> List<u8> {
-  body = codec.base64(bytes.encode(kept))
-  concat([mark, checksum(body), " ", body, "\n"])
-}
-
-// Reads the last whole copy, if there's nothing else but what unfinished saves may have left.
-fn decode(contents: [u8]) -> Diary {
-  lines = contents.split('\n').list()
-  for at in reverse 0..lines.size - 1 {
-    if is_gap(lines[at + 1]) and decode_line(lines[at]) is some(kept) {
-      if not has_only_leftovers(contents, lines, at) { break }
-      return kept
-    }
-  }
-
-  fail if contents.starts_with(mark) { Unusable.damaged } else { Unusable.not_a_diary }
-}
-
-// Older builds set the copies apart with blank lines.
-fn is_gap(line: [u8]) -> Bool { line.first() is none | some(0) }
-
-// Whether unfinished saves could have left all that's around the whole copy in `lines[at]`.
-fn has_only_leftovers(contents: [u8], lines: [[u8]], at: Size) -> Bool {
-  start = lines[..at].sum(line => line.size + 1)
-  size = lines[at].size + 1
-  if size == contents.size { return true }
-
-  // A spare copy lies beyond the room that the first needs. The first may be torn, but if it's
-  // whole then so is its gap, since no line's size is a multiple of a sector's.
-  may_be_spare = start > size
-    and (contents.starts_with(mark) or contents.first() == 0)
-    and (is_gap(lines[1]) or decode_line(lines[0]) is none)
-
-  // After it come a gap's zeros, or else the beginning or the end of a spare copy.
-  rest = contents[start + size..].trim_chars("\n")
-  has_own_rest =
-    rest.has(0) or rest.contains(mark) or mark.bytes.starts_with(rest) or lines[at].ends_with(rest)
-
-  (start == 0 or may_be_spare) and has_own_rest and has_only_scraps(contents)
-}
-
-// A power cut keeps or loses each sector by itself, so any of them may begin in mid-line.
-fn has_only_scraps(contents: [u8]) -> Bool {
-  contents.chunks(sector_size)
-    .all(sector => sector.split('\n').all(line => line.split(0).all(piece => is_scrap(piece))))
-}
-
-fn is_scrap(piece: [u8]) -> Bool {
-  any from in 0..=header_shape.size { fits_shape(piece, header_shape.bytes[from..]) }
-}
-
-fn fits_shape(piece: [u8], header: [u8]) -> Bool {
-  for at, byte in piece {
-    fits = match header.get(at) {
-      some('#') => byte is '0'..='9' | 'a'..='f'
-      some(expected) => byte == expected
-      none => base64_digits.has(byte)
-    }
-
-    if not fits { return false }
-  }
-
-  true
-}
-
-fn decode_line(line: [u8]) -> Diary? {
-  (sum, some(body)) = (try line.strip_prefix(mark)).cut(' ') else return none
-  if sum != checksum(body).bytes { return none }
-  bytes.try_decode<Diary>(try codec.from_base64(body))
-}
-
-fn checksum(body: [u8]) -> Text { crc.crc32(0, body).hex(8) }
