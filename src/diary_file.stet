@@ -7,7 +7,7 @@ part overwrite
 
 import io
 import ./diary { Diary }
-import ./diary_format { begins_as_diary, decode, encode }
+import ./diary_format { begins_as_diary, decode, encode, first_copy, spare_copy }
 
 pub table Unusable | reason: LogLine {
   not_a_diary      | "it isn't a diary"

@@ -1,35 +1,39 @@
 // Writes a diary over the one that's in its file.
 //
 // io.save would put a new, unlocked file in its place. So a save writes in place, in an order that
-// always leaves a whole copy of the diary.
+// always leaves a whole copy of the diary. diary_format.stet shows what each step leaves.
 part of diary_file
 
-// Adds a spare copy of the line at the end of the file, out of the way of the one that's then
-// written at the start. Between saves, the file is just that one line. Until then, zeros set it
-// apart from the rest, which tells what a save left from a player's text.
 fn overwrite(path: Path, line: [u8]) {
   file = io.open_to_write(path, create: false)
   size = file.size()
-  gap = "\x00".repeat(max(line.size - size, 0) + 1)
-  spare = concat([gap, "\n", line])
+
+  // Step 1: add a spare copy.
+  spare = spare_copy(line, size)
   {
     file.write_at(size, spare)
     file.sync()
   } catch e {
-    // A handle whose sync has failed can't resize its file.
-    reopened = io.open_to_write(path, create: false)
-    reopened.resize(size)
-    reopened.sync()
+    take_back_spare(path, size)
     fail e
   }
 
   fail_unless_sized(file, size + spare.size)
 
-  // The zero is needed if a power cut undoes the resize.
-  file.write_at(0, concat([line, "\x00"]))
+  // Step 2: write the first copy.
+  file.write_at(0, first_copy(line))
   file.sync()
   fail_unless_sized(file, size + spare.size)
+
+  // Step 3: cut off the rest.
   file.resize(line.size)
+}
+
+// This opens the file again, since a handle whose sync has failed can't resize it.
+fn take_back_spare(path: Path, size: Size) {
+  file = io.open_to_write(path, create: false)
+  file.resize(size)
+  file.sync()
 }
 
 // A sync can take long enough for something else to write the file meanwhile.
