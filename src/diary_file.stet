@@ -21,7 +21,7 @@ pub type DiaryFile {
   pub readonly saved: Diary = Diary.new(),
   // If a save has failed since, the diaries that it may have left in the file.
   left_behind: List<Diary> = [],
-  // None unless the file can be written, and was last seen to be this game's.
+  // None unless a file could be written, and was last seen to be this game's. It may have moved.
   lock: io.File? = none,
 }
 
@@ -29,8 +29,13 @@ pub fn DiaryFile.unopened() -> DiaryFile { DiaryFile {} }
 
 // Reads the diary, and keeps other games out until the result is dropped.
 pub fn DiaryFile.open(path: Path) -> DiaryFile {
-  // If it can't be made or written, the first save will say why.
-  open_locked(path) catch io.Error(_) { DiaryFile { saved: read_only(path) } }
+  {
+    file = open_locked(path)
+    DiaryFile { saved: diary_from(file.read_all()), lock: file }
+  } catch io.Error(_) {
+    // If it can't be made or written, the first save will say why.
+    DiaryFile { saved: read_only(path) }
+  }
 }
 
 pub fn DiaryFile.save(edit self, path: Path, kept: Diary) {
@@ -41,43 +46,40 @@ pub fn DiaryFile.save(edit self, path: Path, kept: Diary) {
 }
 
 // Locks the file and returns its diary, or fails if a save would erase what something else put
-// there. The lock keeps out only other games, so the file is read every time.
+// there.
 fn DiaryFile.take_over(edit self, path: Path) -> Diary {
-  if not @has_lock_on(path) {
-    opened = open_locked(path)
-    @refuse_if_foreign(opened.saved)
-    DiaryFile { saved, lock, .. } = take opened
-    @lock = lock
-    return saved
-  }
-
-  {
-    found = diary_from(io.read(path))
-    @refuse_if_foreign(found)
-    found
-  } catch Unusable(problem) {
-    // Another game may open it, as it could a file that had been moved here.
-    @lock = none
+  new_lock: io.File? = if @has_lock_on(path) { none } else { open_locked(path) }
+  found = @read_own_diary(path) catch Unusable(problem) {
+    // Give up whichever lock is on this file, so that another game may open it.
+    if new_lock is none { @lock = none }
     fail problem
   }
+
+  if new_lock is not none { @lock = new_lock }
+  found
 }
 
-fn DiaryFile.refuse_if_foreign(self, found: Diary) {
+// The lock keeps out only other games, so the file is read before every save.
+fn DiaryFile.read_own_diary(self, path: Path) -> Diary {
+  found = diary_from(io.read(path))
   if not (found.is_blank() or found == @saved or @left_behind.has(found)) { fail Unusable.replaced }
+  found
 }
 
 fn DiaryFile.has_lock_on(self, path: Path) -> Bool {
   @lock is some(held) and io.stat(path) is some(named) and named.is_same_file(held.stat())
 }
 
-fn open_locked(path: Path) -> DiaryFile {
+// Opens the file to write, and makes it first if it's missing.
+fn open_locked(path: Path) -> io.File {
   match io.stat(path) {
     none => create(path)
     some(found) => if found.kind is not :file { fail Unusable.not_a_diary }
   }
 
   file = io.open_to_write(path, create: false)
-  DiaryFile { saved: lock_and_read(file, is_shared: false), lock: file }
+  lock_at_once(file, is_shared: false)
+  file
 }
 
 fn create(path: Path) {
@@ -93,15 +95,14 @@ fn create(path: Path) {
 
 fn read_only(path: Path) -> Diary {
   file = io.open(path) catch io.Error { reason: :missing | :not_folder, .. } { return Diary.new() }
-  lock_and_read(file, is_shared: true)
+  lock_at_once(file, is_shared: true)
+  diary_from(file.read_all())
 }
 
-fn lock_and_read(file: io.File, is_shared: Bool) -> Diary {
+fn lock_at_once(file: io.File, is_shared: Bool) {
   file.lock(wait: 0s, shared: is_shared) catch io.Error { reason: :busy, .. } {
     fail Unusable.in_use
   }
-
-  diary_from(file.read_all())
 }
 
 fn diary_from(contents: [u8]) -> Diary {
