@@ -38,7 +38,7 @@ pub type App {
   pub readonly built: Machine,
   pub readonly diary: Diary,
   pub readonly is_lie_in: Bool,
-  // What mornings are run on. The diary goes by the deal's job, so that a best wins in any game.
+  // What mornings are run on: the deal's usual job, plus any lie-in.
   pub readonly job: Job,
   pub readonly selected: Size = 0,
   pub readonly mode: Mode = :building,
@@ -63,8 +63,8 @@ pub type App {
   }
 
   // A lie-in adds just ten minutes to the day's job, and lasts for the whole game.
-  claim @job.wants == @deal.job.wants
-  claim @job.last_minute == @deal.job.last_minute + if @is_lie_in { 10 } else { 0 }
+  claim @job.wants == @deal.usual_job.wants
+  claim @job.last_minute == @deal.usual_job.last_minute + if @is_lie_in { 10 } else { 0 }
   claim every pub method { @is_lie_in == old @is_lie_in }
 
   // The morning that's shown is that of the machine in the house, on this day's job.
@@ -88,7 +88,7 @@ pub fn App.new(
 }
 
 fn job_for(deal: Deal, is_lie_in: Bool) -> Job {
-  if is_lie_in { deal.job.extended_by(lie_in_minutes) } else { deal.job }
+  if is_lie_in { deal.usual_job.extended_by(lie_in_minutes) } else { deal.usual_job }
 }
 
 pub proof fn lie_in_keeps_every_win(state: App, built: Machine) {
@@ -97,7 +97,7 @@ pub proof fn lie_in_keeps_every_win(state: App, built: Machine) {
     morning.ending(state.job) is :success and morning.end_minute(state.job) == minute
   }
 
-  more_time_adds_only_later_wins(built, state.deal.job, state.job)
+  more_time_adds_only_later_wins(built, state.deal.usual_job, state.job)
 }
 
 pub fn App.card(self) -> Card { @deal.hand[@selected] }
@@ -235,19 +235,19 @@ pub fn App.bring_back_best(edit self) {
 }
 
 // Deals the same day of the next week.
-pub fn App.redeal(edit self) { @deal_afresh(@deal.week +% 1, @deal.day) }
+pub fn App.redeal(edit self) { @go_to(@deal.week +% 1, @deal.day) }
 
 // After Friday comes the next week's Monday, and after the last week comes week 0.
 pub fn App.next_day(edit self) {
   if Day.all.get(Int(@deal.day) + 1) is some(day) {
-    @deal_afresh(@deal.week, day)
+    @go_to(@deal.week, day)
   } else {
-    @deal_afresh(@deal.week +% 1, :monday)
+    @go_to(@deal.week +% 1, :monday)
   }
 }
 
 pub fn App.play(edit self, week: Week, day: Day) {
-  if week == @deal.week and day == @deal.day { @mode = :building } else { @deal_afresh(week, day) }
+  if week == @deal.week and day == @deal.day { @mode = :building } else { @go_to(week, day) }
 }
 
 pub fn App.undo(edit self) {
@@ -260,7 +260,8 @@ pub fn App.undo(edit self) {
   }
 }
 
-fn App.deal_afresh(edit self, week: Week, day: Day) {
+// Leaves this hand for another, as one step of undo.
+fn App.go_to(edit self, week: Week, day: Day) {
   @remember()
   @resume(Deal.new(week, day))
 }

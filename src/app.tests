@@ -4,7 +4,7 @@ import ./morning { Job }
 import ./player { smile }
 
 fn wins(state: App) -> Bool {
-  Morning.new(state.built, state.deal.job).ending(state.deal.job) is :success
+  Morning.new(state.built, state.deal.usual_job).ending(state.deal.usual_job) is :success
 }
 
 fn check_hint(game: App) {
@@ -46,7 +46,8 @@ test "a spare card that's idle or misfires doesn't draw a hint" {
   state.lay(:hall)
   if each(true, false) {
     state.tie(:clock)
-    expect Model.new(state.built, state.deal.job).firings.any(fired => not fired.missing.is_empty())
+    expect Model.new(state.built, state.deal.usual_job).firings
+      .any(fired => not fired.missing.is_empty())
   }
 
   expect wins(state) and state.built != state.deal.solution
@@ -59,7 +60,7 @@ test "a machine that's only a minute late still draws a hint" {
   state.select(state.deal.hand.find(:door_winch) else panic("it's in this hand"))
   state.tie(:gadget(:earmuff_crane))
 
-  lenient = Job { ..state.deal.job, last_minute: state.deal.job.last_minute + 1 }
+  lenient = Job { ..state.deal.usual_job, last_minute: state.deal.usual_job.last_minute + 1 }
   expect not wins(state) and Model.new(state.built, lenient).unmet_goals.is_empty()
   check_hint(state)
 }

@@ -1,5 +1,5 @@
 // The deck: what each gadget needs, what it changes, and how long it takes.
-import ./world { Condition, Fact, Place, World }
+import ./world { Condition, Fact, Place, World, house_rooms }
 
 pub type Card =
   | tipping_bed
@@ -63,7 +63,7 @@ pub data Face {
   mishap: Mishap? = none,
 }
 
-pub const any_room: [Place] = [:bedroom, :bathroom, :kitchen, :hall]
+pub const any_room = house_rooms
 const before_the_hall: [Place] = [:bedroom, :bathroom, :kitchen]
 const by_a_tap: [Place] = [:bathroom, :kitchen]
 

@@ -28,22 +28,27 @@ pub const max_hand_size = shelf_count
 pub type Deal {
   pub readonly week: Week,
   pub readonly day: Day,
-  pub readonly job: Job,
+  // With the time limit of a game that has no lie-in, which stars and bests always go by.
+  pub readonly usual_job: Job,
   pub readonly hand: List<Card>,
   pub readonly solution: Machine,
 }
   claim 1 <= @hand.size <= max_hand_size
-  claim @job.wants == @day.wants
+  claim @usual_job.wants == @day.wants
 
   // A player can build any machine whose cards are in the hand. See rebuild.stet.
   claim @solution.is_made_from(@hand)
-  claim Morning.new(@solution, @job).ending(@job) is :success
+  claim Morning.new(@solution, @usual_job).ending(@usual_job) is :success
 
 pub fn Deal.date(self) -> Date { Date { week: @week, day: @day } }
 
 // The minute at which a machine gets him out, or none if it doesn't win this hand.
 pub fn Deal.winning_minute(self, built: Machine) -> Int? {
-  if can_win(@hand, built, @job) { Morning.new(built, @job).end_minute(@job) } else { none }
+  if can_win(@hand, built, @usual_job) {
+    Morning.new(built, @usual_job).end_minute(@usual_job)
+  } else {
+    none
+  }
 }
 
 pub fn Deal.par(self) -> Int {
@@ -79,7 +84,7 @@ fn try_to_deal(week: Week, day: Day, edit rng: Rng) -> Deal? {
     panic("the solver's machine doesn't do the job")
   }
 
-  Deal { week, day, job, hand, solution: found.built }
+  Deal { week, day, usual_job: job, hand, solution: found.built }
 }
 
 // Draws a way to do each part of the job. They may not work together, which the solver finds out.

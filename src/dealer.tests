@@ -6,8 +6,8 @@ import ./machines { chain, good_layout }
 test "a hand of any week wins, and has no card twice" (week: Week, day: Day) {
   set_time_limit(120s)
   deal = Deal.new(week, day)
-  morning = Morning.new(deal.solution, deal.job)
-  expect morning.ending(deal.job) == :success and deal.job.wants == day.wants
+  morning = Morning.new(deal.solution, deal.usual_job)
+  expect morning.ending(deal.usual_job) == :success and deal.usual_job.wants == day.wants
   expect morning.cues.all(cue => deal.hand.has(cue.card) and cue.card.fits(cue.room()))
   expect Set.of(deal.hand).size == deal.hand.size
   for step in 0..morning.fired_count() { expect morning.worked(step) }
@@ -40,7 +40,7 @@ test "a player can build the dealer's machine by laying and tying" (week: Week, 
 test "the dealer's machine washes him before any garment goes on" (week: Week) {
   set_time_limit(120s)
   deal = Deal.new(week, each(Day.tuesday, Day.friday))
-  worlds = Morning.new(deal.solution, deal.job).worlds
+  worlds = Morning.new(deal.solution, deal.usual_job).worlds
   washed = worlds.find_where(now => now.has(:washed)) else panic("he's never washed")
   for garment in [Fact.socks, :trousers, :shirt, :boots, :coat, :hat] {
     expect not worlds[..washed + 1].any(now => now.has(garment))
@@ -49,7 +49,7 @@ test "the dealer's machine washes him before any garment goes on" (week: Week) {
 
 test "on Monday there's time for a single chain, and no card is spare" (week: Week) {
   deal = Deal.new(week, :monday)
-  expect deal.hand.sum(card => card.delay()) <= deal.job.last_minute
+  expect deal.hand.sum(card => card.delay()) <= deal.usual_job.last_minute
   expect deal.hand.all(card => deal.solution.shelf_of(card) is not none)
 }
 
@@ -79,7 +79,7 @@ test "the first thirty weeks keep their hands, time limits and pars" {
   for week in 0..30 {
     for day in Day.all {
       deal = Deal.new(u32(week), day)
-      dealt.add("{day.name} {week} {deal.par()} {deal.job.last_minute} {deal.hand}\n")
+      dealt.add("{day.name} {week} {deal.par()} {deal.usual_job.last_minute} {deal.hand}\n")
     }
   }
 

@@ -15,9 +15,9 @@ fn Win.beats(self, other: Win) -> Bool {
 }
 
 spec fn Win.is_true_of(self, deal: Deal) -> Bool {
-  morning = Morning.new(@built, deal.job)
+  morning = Morning.new(@built, deal.usual_job)
   @built.is_made_from(deal.hand)
-    and morning.ending(deal.job) is :success
+    and morning.ending(deal.usual_job) is :success
     and morning.cues.get(morning.fired_count() - 1)?.minute == @minute
 }
 
@@ -85,9 +85,9 @@ pub fn Diary.count_hint(edit self, date: Date) { @entries.get_or_insert(date, En
 
 // Records the machine's win, or returns none if it doesn't win.
 pub fn Diary.record_win(edit self, deal: Deal, built: Machine) -> Verdict? {
-  spec morning = Morning.new(built, deal.job)
+  spec morning = Morning.new(built, deal.usual_job)
   claim (result is not none)
-    == (built.is_made_from(deal.hand) and morning.ending(deal.job) is :success)
+    == (built.is_made_from(deal.hand) and morning.ending(deal.usual_job) is :success)
   claim if result is some(Verdict { win, is_new_best }) {
     before = (old self).entry(deal)
     win.built == built

@@ -24,7 +24,7 @@ pub fn games(week: Week, day: Day, move_count: Size, is_lie_in: Bool = false) ->
 
 // The job for the model to run, worked out apart from App.job.
 pub fn expected_job(game: App) -> Job {
-  usual = game.deal.job
+  usual = game.deal.usual_job
   Job { ..usual, last_minute: usual.last_minute + if game.is_lie_in { 10 } else { 0 } }
 }
 

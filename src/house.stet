@@ -1,11 +1,11 @@
 // Draws the house with its front off: the gadgets on their shelves, and the sleeper.
 import extra/tui { Frame, Run, Style }
-import ./cards { Card, any_room }
+import ./cards { Card }
 import ./machine { Gadget, Machine, room_of, shelves_per_room }
 import ./sleeper
 import ./styles { letter_of, run, time_of_day }
 import ./timetable { Cue, cues_of }
-import ./world { Place, World, dawn }
+import ./world { Place, World, dawn, house_rooms }
 
 pub const columns = 80
 pub const rows = 12
@@ -47,7 +47,7 @@ pub fn draw(edit frame: Frame, title: Str, hand: [Card], built: Machine, scene: 
     frame.put(street_width, row, if scene.now.has(:door_open) { " " } else { "▐" }, styles.warm)
   }
 
-  for position, room in any_room {
+  for position, room in house_rooms {
     frame.put(left_of(room), top_of(room) - 1, " {position + 1}", styles.key)
     frame.append(" {room.title} ", styles.strong)
   }

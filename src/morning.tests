@@ -58,7 +58,7 @@ test "in one minute, a gadget sees what the one above it did" {
 test "any morning goes as a plain model says" (week: Week, day: Day) {
   set_time_limit(120s)
   for game in games(week, day, 30) {
-    asked = game.deal.job
+    asked = game.deal.usual_job
     (morning, model) = (Morning.new(game.built, asked), Model.new(game.built, asked))
     expect morning.cues.map(cue => (cue.minute, cue.room(), cue.card))
       == model.turns.map(turn => (turn.minute, route[turn.room], turn.card))

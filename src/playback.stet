@@ -30,7 +30,7 @@ pub fn show(edit state: App, replay: Replay) {
         if is_over and replay.morning.ending(state.job) is :success {
           match replay.verdict {
             some(verdict) => show_verdict(verdict, state.deal.par())
-            none => show_why_no_stars(state.deal.job.last_minute)
+            none => show_why_no_stars(state.deal.usual_job.last_minute)
           }
         }
       })

@@ -83,7 +83,7 @@ test "a gadget that never fires is traced along its strings" {
 test "a condition that only a misfire could supply isn't called out of reach" {
   deal = Deal.new(4, :thursday)
   built = chain([(:tipping_bed, :bedroom), (:soap_slide, :bedroom), (:steam_piston, :bedroom)])
-  morning = Morning.new(built, deal.job)
+  morning = Morning.new(built, deal.usual_job)
   expect of_step(morning, built, deal.hand, 2).headline
     == "7:04 The Steam Piston misfires, and soaks him!"
   expect lines(of_step(morning, built, deal.hand, 1)) == [
@@ -134,7 +134,7 @@ test "the drawn games bring out each thing that a report can say" {
 
 // Holds each report of a game's morning against the model, and returns all that they said.
 fn check_reports(game: App) -> Text {
-  (built, hand, asked) = (game.built, game.deal.hand, game.deal.job)
+  (built, hand, asked) = (game.built, game.deal.hand, game.deal.usual_job)
   (morning, model) = (Morning.new(built, asked), Model.new(built, asked))
   var said = List<Text>()
   for step, firing in model.firings {

@@ -67,12 +67,12 @@ fn facts_text(now: State) -> Text {
 // What a win adds to the last page. These games began with hints, and have never been run.
 fn verdict_words(game: App, model: Model) -> Text {
   if not model.unmet_goals.is_empty() { return "" }
-  usual_limit = game.deal.job.last_minute
+  usual_limit = game.deal.usual_job.last_minute
   if model.end_minute > usual_limit {
     return " No stars, since he needed the lie-in. For stars, get him out by {clock(usual_limit)}."
   }
 
-  pace = match model.end_minute - Model.new(game.deal.solution, game.deal.job).end_minute {
+  pace = match model.end_minute - Model.new(game.deal.solution, game.deal.usual_job).end_minute {
     0 => "at par"
     1 => "1 minute over par"
     -1 => "1 minute under par"
@@ -150,7 +150,7 @@ test "in a lie-in, the usual last minute earns stars, and the next doesn't" {
     for game in games(u32(week), :friday, 30, is_lie_in: true) {
       model = Model.new(game.built, expected_job(game))
       if model.unmet_goals.is_empty()
-          and model.end_minute == game.deal.job.last_minute + minutes_late {
+          and model.end_minute == game.deal.usual_job.last_minute + minutes_late {
         return check_screens(game)
       }
     }

@@ -112,10 +112,10 @@ test "the diary agrees with a plain history of two hands" (acts: Acts) {
     if act is :hint and player.game.built != history.built { history.hints += 1 }
     history.built = player.game.built
 
-    morning = Model.new(player.game.built, deal.job)
+    morning = Model.new(player.game.built, deal.usual_job)
     if act is :run and morning.unmet_goals.is_empty() {
       var stars = 2
-      if morning.end_minute <= Model.new(deal.solution, deal.job).end_minute { stars = 3 }
+      if morning.end_minute <= Model.new(deal.solution, deal.usual_job).end_minute { stars = 3 }
       if history.hints > 0 { stars = 1 }
       history.wins.push(Win { built: player.game.built, stars, minute: morning.end_minute })
     }

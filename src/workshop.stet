@@ -6,6 +6,7 @@ import ./cards { Card, any_room }
 import ./house { Scene }
 import ./panels
 import ./styles { letter_at, run, time_of_day }
+import ./world { house_rooms }
 
 // The hand is laid out in two columns.
 const hand_rows = 8
@@ -91,7 +92,7 @@ fn building_keys(edit state: App) {
     state.select(min(state.selected + hand_rows, state.deal.hand.size - 1))
   }
 
-  for position, room in any_room {
+  for position, room in house_rooms {
     if ui.is_pressed(:char(Char(u8('1' + position)))) { state.lay(room) }
   }
 

@@ -9,6 +9,9 @@ pub table Place | title: Str | floor: Int | side: Int {
   street        | "street"   | 0          | -1
 }
 
+// The places that are in the house, in the order of their numbers.
+pub const house_rooms: [Place] = [:bedroom, :bathroom, :kitchen, :hall]
+
 pub table Place.onward(self) -> Place {
   :bedroom         => :bathroom
   :bathroom        => :kitchen
