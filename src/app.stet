@@ -1,6 +1,6 @@
 // The state of the game, and what the player can do to it. This knows nothing about the screen.
 import ./cards { Card }
-import ./dealer { Day, Deal, Week }
+import ./dealer { Date, Day, Deal }
 import ./diary { Diary, Entry, Verdict }
 import ./machine { Direction, Machine, Refusal, Trigger }
 import ./morning { Job, Morning, more_time_adds_only_later_wins }
@@ -18,10 +18,10 @@ pub type Mode =
   | reading_diary(DiaryPage)
 
 // Dealing is too slow to repeat for each frame, so the page holds its week's deals.
-pub data DiaryPage { week: Week, picked: Day, deals: List<Deal> }
+pub data DiaryPage { picked: Date, deals: List<Deal> }
 
-fn DiaryPage.new(week: Week, picked: Day) -> DiaryPage {
-  DiaryPage { week, picked, deals: Day.all.map(day => Deal.new(week, day)) }
+fn DiaryPage.new(picked: Date) -> DiaryPage {
+  DiaryPage { picked, deals: Day.all.map(day => Deal.new(Date(picked.week, day))) }
 }
 
 // Page 0 is dawn. Then there's a page for each gadget that fired, and one for the ending. A win
@@ -54,10 +54,10 @@ pub type App {
   claim every snapshot in @past { snapshot.built.is_made_from(snapshot.deal.hand) }
 
   // The diary is never behind the game.
-  claim @diary.last_played == @deal.date() and @diary.machine_for(@deal) == @built
+  claim @diary.last_played == @deal.date and @diary.machine_for(@deal) == @built
 
   // Whatever is done with one hand, the others stay as they were, and its own record only improves.
-  claim every pub method { @diary.differs_only_on(old @diary, (old @deal).date()) }
+  claim every pub method { @diary.differs_only_on(old @diary, (old @deal).date) }
   claim every pub method {
     (old @diary).entry(old @deal).may_become(@diary.entry(old @deal))
   }
@@ -74,16 +74,11 @@ pub type App {
 
   claim if @mode is :watching(replay) { is_timetable_of(@built, replay.morning.cues) }
 
-pub fn App.new(
-  week: Week,
-  day: Day,
-  take kept: Diary = Diary.new(),
-  is_lie_in: Bool = false,
-) -> App {
+pub fn App.new(date: Date, take kept: Diary = Diary.new(), is_lie_in: Bool = false) -> App {
   claim result.is_lie_in == is_lie_in
 
-  deal = Deal.new(week, day)
-  kept.come_to(deal.date())
+  deal = Deal.new(date)
+  kept.come_to(date)
   App { built: kept.machine_for(deal), job: job_for(deal, is_lie_in), deal, diary: kept, is_lie_in }
 }
 
@@ -114,13 +109,13 @@ pub fn App.open_rules(edit self) { @mode = :reading_rules }
 
 pub fn App.spread_cards(edit self) { @mode = :reading_cards }
 
-pub fn App.open_diary(edit self, week: Week, picked: Day) {
-  @mode = :reading_diary(DiaryPage.new(week, picked))
-}
+pub fn App.open_diary(edit self, picked: Date) { @mode = :reading_diary(DiaryPage.new(picked)) }
 
 // Does nothing if the week has no day at that position.
 pub fn App.pick_day(edit self, position: Int) {
-  if edit @mode is :reading_diary(page) and Day.all.get(position) is some(day) { page.picked = day }
+  if edit @mode is :reading_diary(page) and Day.all.get(position) is some(day) {
+    page.picked.day = day
+  }
 }
 
 // Does nothing if the hand has no card at that position.
@@ -192,12 +187,12 @@ pub fn App.take_hint(edit self) {
 
   before = @built
   @follow_dealer()
-  if @built != before { @diary.count_hint(@deal.date()) }
+  if @built != before { @diary.count_hint(@deal.date) }
 }
 
 // Makes the machine one card more like the dealer's, going in the order that its gadgets fire.
 fn App.follow_dealer(edit self) {
-  claim @deal == old @deal and @diary.differs_only_in_machine(old @diary, @deal.date())
+  claim @deal == old @deal and @diary.differs_only_in_machine(old @diary, @deal.date)
 
   solution = @deal.solution
   for cue in cues_of(solution) {
@@ -234,20 +229,12 @@ pub fn App.bring_back_best(edit self) {
   }
 }
 
-// Deals the same day of the next week.
-pub fn App.redeal(edit self) { @go_to(@deal.week +% 1, @deal.day) }
+pub fn App.redeal(edit self) { @go_to(@deal.date.week_later()) }
 
-// After Friday comes the next week's Monday, and after the last week comes week 0.
-pub fn App.next_day(edit self) {
-  if Day.all.get(Int(@deal.day) + 1) is some(day) {
-    @go_to(@deal.week, day)
-  } else {
-    @go_to(@deal.week +% 1, :monday)
-  }
-}
+pub fn App.next_day(edit self) { @go_to(@deal.date.day_later()) }
 
-pub fn App.play(edit self, week: Week, day: Day) {
-  if week == @deal.week and day == @deal.day { @mode = :building } else { @go_to(week, day) }
+pub fn App.play(edit self, date: Date) {
+  if date == @deal.date { @mode = :building } else { @go_to(date) }
 }
 
 pub fn App.undo(edit self) {
@@ -261,14 +248,14 @@ pub fn App.undo(edit self) {
 }
 
 // Leaves this hand for another, as one step of undo.
-fn App.go_to(edit self, week: Week, day: Day) {
+fn App.go_to(edit self, date: Date) {
   @remember()
-  @resume(Deal.new(week, day))
+  @resume(Deal.new(date))
 }
 
 // Opens the workshop on a hand, with its machine as it was left.
 fn App.resume(edit self, take deal: Deal) {
-  @diary.come_to(deal.date())
+  @diary.come_to(deal.date)
   self = App {
     built: @diary.machine_for(deal),
     job: job_for(deal, @is_lie_in),
@@ -303,7 +290,7 @@ fn App.set_machine(edit self, take built: Machine) {
   // A morning belongs to the machine that ran it.
   if @mode is :watching(_) { @mode = :building }
   @built = built
-  @diary.keep_machine(@deal.date(), built)
+  @diary.keep_machine(@deal.date, built)
 }
 
 fn App.refuse(edit self, refusal: Refusal) {

@@ -20,7 +20,7 @@ fn check_hint(game: App) {
 }
 
 test "hints turn any machine into one that wins" (day: Day, moves: List<(u8, Place, u8)>) {
-  var state = App.new(3, day)
+  var state = App.new(Date(3, day))
   hand = state.deal.hand
   for (position, room, puller) in moves {
     state.select(position % hand.size)
@@ -34,13 +34,13 @@ test "hints turn any machine into one that wins" (day: Day, moves: List<(u8, Pla
   expect state.notice == smile
 }
 
-test "a hint changes a machine just when it wouldn't win" (week: Week, day: Day) {
+test "a hint changes a machine just when it wouldn't win" (date: Date) {
   set_time_limit(120s)
-  for game in games(week, day, 30, is_lie_in: each(false, true)) { check_hint(game) }
+  for game in games(date, 30, is_lie_in: each(false, true)) { check_hint(game) }
 }
 
 test "a spare card that's idle or misfires doesn't draw a hint" {
-  var state = App.new(1, :tuesday)
+  var state = App.new(Date(1, :tuesday))
   for _ in 0..state.deal.hand.size { state.take_hint() }
   state.select(state.deal.hand.find(:spoon_windmill) else panic("it's this hand's spare"))
   state.lay(:hall)
@@ -55,7 +55,7 @@ test "a spare card that's idle or misfires doesn't draw a hint" {
 }
 
 test "a machine that's only a minute late still draws a hint" {
-  var state = App.new(24, :thursday)
+  var state = App.new(Date(24, :thursday))
   for _ in 0..state.deal.hand.size { state.take_hint() }
   state.select(state.deal.hand.find(:door_winch) else panic("it's in this hand"))
   state.tie(:gadget(:earmuff_crane))
@@ -66,7 +66,7 @@ test "a machine that's only a minute late still draws a hint" {
 }
 
 test "undo takes back each change, and skips keys that changed nothing" {
-  var state = App.new(1, :monday)
+  var state = App.new(Date(1, :monday))
   state.lay(:bedroom)
   laid = state.built
   state.tie(:clock)
@@ -81,17 +81,17 @@ test "undo takes back each change, and skips keys that changed nothing" {
 }
 
 test "undo brings back a machine after a new deal" {
-  var state = App.new(1, :friday)
+  var state = App.new(Date(1, :friday))
   for _ in 0..5 { state.take_hint() }
   before = state
   if each(true, false) { state.redeal() } else { state.next_day() }
-  expect state.deal.week == 2 and state.built == Machine.new()
+  expect state.deal.date.week == 2 and state.built == Machine.new()
   state.undo()
   expect (state.deal, state.built, state.selected) == (before.deal, before.built, before.selected)
 }
 
 test "the diary follows an undo" {
-  var state = App.new(1, :monday)
+  var state = App.new(Date(1, :monday))
   state.lay(:bedroom)
   laid = state.diary
   state.tie(:clock)
@@ -103,34 +103,34 @@ test "the diary follows an undo" {
 }
 
 test "the days go round, even in the last week" {
-  var state = App.new(u32.max_value(), :thursday)
+  var state = App.new(Date(u32.max_value(), :thursday))
   state.next_day()
-  expect (state.deal.week, state.deal.day) == (u32.max_value(), :friday)
+  expect state.deal.date == Date(u32.max_value(), :friday)
   state.next_day()
-  expect (state.deal.week, state.deal.day) == (0, :monday)
+  expect state.deal.date == Date(0, :monday)
 }
 
 test "coming to a hand in any way brings back its machine" {
-  var first = App.new(2, :tuesday)
+  var first = App.new(Date(2, :tuesday))
   for _ in 0..3 { first.take_hint() }
 
-  var state = App.new(2, :tuesday, first.diary)
+  var state = App.new(Date(2, :tuesday), first.diary)
   expect state.built == first.built
   state.undo()
   expect state.notice == "There's nothing to undo."
 
-  state = App.new(1, :tuesday, first.diary)
+  state = App.new(Date(1, :tuesday), first.diary)
   expect state.built == Machine.new()
   state.redeal()
   expect state.built == first.built
 
-  state = App.new(2, :monday, first.diary)
+  state = App.new(Date(2, :monday), first.diary)
   state.next_day()
   expect state.built == first.built
 }
 
 test "a change to the machine ends the morning that was being watched" {
-  var state = App.new(1, :monday)
+  var state = App.new(Date(1, :monday))
   state.start_morning()
   state.take_hint()
   expect state.mode is :building

@@ -22,25 +22,34 @@ pub type Week = u32
 // Names a hand.
 pub data Date { week: Week, day: Day }
 
+pub fn Date.new(week: Week, day: Day) -> Date { Date { week, day } }
+
+// The weeks go round, so week 0 comes after the last.
+pub fn Date.week_later(self) -> Date { Date(@week +% 1, @day) }
+
+pub fn Date.week_earlier(self) -> Date { Date(@week -% 1, @day) }
+
+// After Friday comes the next week's Monday.
+pub fn Date.day_later(self) -> Date {
+  if Day.all.get(Int(@day) + 1) is some(day) { Date(@week, day) } else { Date(@week +% 1, :monday) }
+}
+
 // Each card in a hand is known by a letter, from a to p.
 pub const max_hand_size = shelf_count
 
 pub type Deal {
-  pub readonly week: Week,
-  pub readonly day: Day,
+  pub readonly date: Date,
   // With the time limit of a game that has no lie-in, which stars and bests always go by.
   pub readonly usual_job: Job,
   pub readonly hand: List<Card>,
   pub readonly solution: Machine,
 }
   claim 1 <= @hand.size <= max_hand_size
-  claim @usual_job.wants == @day.wants
+  claim @usual_job.wants == @date.day.wants
 
   // A player can build any machine whose cards are in the hand. See rebuild.stet.
   claim @solution.is_made_from(@hand)
   claim Morning.new(@solution, @usual_job).ending(@usual_job) is :success
-
-pub fn Deal.date(self) -> Date { Date { week: @week, day: @day } }
 
 // The minute at which a machine gets him out, or none if it doesn't win this hand.
 pub fn Deal.winning_minute(self, built: Machine) -> Int? {
@@ -60,16 +69,17 @@ fn can_win(hand: [Card], built: Machine, job: Job) -> Bool {
   built.has_only(hand) and Morning.new(built, job).ending(job) is :success
 }
 
-pub fn Deal.new(week: Week, day: Day) -> Deal {
-  claim result.week == week and result.day == day
+pub fn Deal.new(date: Date) -> Deal {
+  claim result.date == date
 
-  var rng = random.stream(week, Int(day))
+  var rng = random.stream(date.week, Int(date.day))
   loop {
-    if try_to_deal(week, day, edit rng) is some(deal) { return deal }
+    if try_to_deal(date, edit rng) is some(deal) { return deal }
   }
 }
 
-fn try_to_deal(week: Week, day: Day, edit rng: Rng) -> Deal? {
+fn try_to_deal(date: Date, edit rng: Rng) -> Deal? {
+  day = date.day
   var job = Job { wants: day.wants, last_minute: 0 }
   found = try solver.solve(draw_cards(day, edit rng), job.goals(), edit rng)
   job.last_minute = found.minutes + day.slack
@@ -84,7 +94,7 @@ fn try_to_deal(week: Week, day: Day, edit rng: Rng) -> Deal? {
     panic("the solver's machine doesn't do the job")
   }
 
-  Deal { week, day, usual_job: job, hand, solution: found.built }
+  Deal { date, usual_job: job, hand, solution: found.built }
 }
 
 // Draws a way to do each part of the job. They may not work together, which the solver finds out.

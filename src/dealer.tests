@@ -3,11 +3,11 @@ import sha256
 import ./machine { Gadget, room_of }
 import ./machines { chain, good_layout }
 
-test "a hand of any week wins, and has no card twice" (week: Week, day: Day) {
+test "a hand of any week wins, and has no card twice" (date: Date) {
   set_time_limit(120s)
-  deal = Deal.new(week, day)
+  deal = Deal.new(date)
   morning = Morning.new(deal.solution, deal.usual_job)
-  expect morning.ending(deal.usual_job) == :success and deal.usual_job.wants == day.wants
+  expect morning.ending(deal.usual_job) == :success and deal.usual_job.wants == date.day.wants
   expect morning.cues.all(cue => deal.hand.has(cue.card) and cue.card.fits(cue.room()))
   expect Set.of(deal.hand).size == deal.hand.size
   for step in 0..morning.fired_count() { expect morning.worked(step) }
@@ -22,9 +22,9 @@ test "the dealer's check rejects a card from outside the hand, and a machine tha
   expect not can_win(hand, built, Job { ..job, last_minute: 19 })
 }
 
-test "a player can build the dealer's machine by laying and tying" (week: Week, day: Day) {
+test "a player can build the dealer's machine by laying and tying" (date: Date) {
   set_time_limit(120s)
-  solution = Deal.new(week, day).solution
+  solution = Deal.new(date).solution
   var built = Machine.new()
   for shelf, slot in solution.shelves {
     if slot is some(gadget) { built.lay(gadget.card, room_of(shelf)) }
@@ -39,7 +39,7 @@ test "a player can build the dealer's machine by laying and tying" (week: Week, 
 
 test "the dealer's machine washes him before any garment goes on" (week: Week) {
   set_time_limit(120s)
-  deal = Deal.new(week, each(Day.tuesday, Day.friday))
+  deal = Deal.new(Date(week, each(Day.tuesday, Day.friday)))
   worlds = Morning.new(deal.solution, deal.usual_job).worlds
   washed = worlds.find_where(now => now.has(:washed)) else panic("he's never washed")
   for garment in [Fact.socks, :trousers, :shirt, :boots, :coat, :hat] {
@@ -48,7 +48,7 @@ test "the dealer's machine washes him before any garment goes on" (week: Week) {
 }
 
 test "on Monday there's time for a single chain, and no card is spare" (week: Week) {
-  deal = Deal.new(week, :monday)
+  deal = Deal.new(Date(week, :monday))
   expect deal.hand.sum(card => card.delay()) <= deal.usual_job.last_minute
   expect deal.hand.all(card => deal.solution.shelf_of(card) is not none)
 }
@@ -57,7 +57,7 @@ test "every card in the deck gets used" {
   var used = Set<Card>()
   for week in 0..25 {
     for day in Day.all {
-      for slot in Deal.new(u32(week), day).solution.shelves {
+      for slot in Deal.new(Date(u32(week), day)).solution.shelves {
         if slot is some(gadget) { used.add(gadget.card) }
       }
     }
@@ -67,8 +67,8 @@ test "every card in the deck gets used" {
 }
 
 test "a week always brings the same hand, and another week a different one" {
-  expect Deal.new(1, :friday) == Deal.new(1, :friday)
-  expect Deal.new(1, :friday).hand != Deal.new(2, :friday).hand
+  expect Deal.new(Date(1, :friday)) == Deal.new(Date(1, :friday))
+  expect Deal.new(Date(1, :friday)).hand != Deal.new(Date(2, :friday)).hand
 }
 
 // A diary names a hand by its week and day, so a change to the dealer would cost players their
@@ -78,7 +78,7 @@ test "the first thirty weeks keep their hands, time limits and pars" {
   var dealt = ""
   for week in 0..30 {
     for day in Day.all {
-      deal = Deal.new(u32(week), day)
+      deal = Deal.new(Date(u32(week), day))
       dealt.add("{day.name} {week} {deal.par()} {deal.usual_job.last_minute} {deal.hand}\n")
     }
   }

@@ -3,15 +3,15 @@ import ./dealer { Date, Deal }
 import ./diary { Diary }
 import ./diary_file { DiaryFile }
 
-pub const deal = Deal.new(1, :monday)
+pub const deal = Deal.new(Date(1, :monday))
 
 // A diary with a best, and a hint on each of so many other hands.
 pub fn sample(hands: Size) -> Diary {
   var kept = Diary.new()
-  kept.come_to(deal.date())
-  kept.keep_machine(deal.date(), deal.solution)
+  kept.come_to(deal.date)
+  kept.keep_machine(deal.date, deal.solution)
   _ = kept.record_win(deal, deal.solution)
-  for week in 0..hands { kept.count_hint(Date { week: u32(week), day: :friday }) }
+  for week in 0..hands { kept.count_hint(Date(u32(week), :friday)) }
   kept
 }
 

@@ -49,9 +49,9 @@ pub fn Diary.is_blank(self) -> Bool { @entries.is_empty() }
 pub fn Diary.entry(self, deal: Deal) -> Entry {
   claim result.built.is_made_from(deal.hand)
   claim if result.best is some(best) { best.is_true_of(deal) }
-  claim result.hints == @written(deal.date()).hints
+  claim result.hints == @written(deal.date).hints
 
-  var entry = Entry { ..@written(deal.date()), built: @machine_for(deal) }
+  var entry = Entry { ..@written(deal.date), built: @machine_for(deal) }
   if entry.best is some(best) and deal.winning_minute(best.built) != best.minute {
     entry.best = none
   }
@@ -60,7 +60,7 @@ pub fn Diary.entry(self, deal: Deal) -> Entry {
 }
 
 pub fn Diary.machine_for(self, deal: Deal) -> Machine {
-  built = @written(deal.date()).built
+  built = @written(deal.date).built
   if built.has_only(deal.hand) { built } else { Machine.new() }
 }
 
@@ -105,6 +105,6 @@ pub fn Diary.record_win(edit self, deal: Deal, built: Machine) -> Verdict? {
   stars: Stars = if entry.hints > 0 { 1 } else if minute <= deal.par() { 3 } else { 2 }
   win = Win { built, stars, minute }
   is_new_best = entry.best.map(best => win.beats(best)) else true
-  if is_new_best { @entries[deal.date()] = Entry { ..entry, best: win } }
+  if is_new_best { @entries[deal.date] = Entry { ..entry, best: win } }
   Verdict { win, is_new_best }
 }

@@ -175,7 +175,7 @@ test "a save erases nothing that it didn't write, and is refused for nothing els
       }
       :failing_save(version, step) => {
         var kept = versions[version]
-        kept.count_hint(deal.date())
+        kept.count_hint(deal.date)
         Fs.failing_changes = [step % 6]
         file.save("diary", kept) catch _ {}
         Fs.failing_changes = []

@@ -2,13 +2,13 @@
 // stay near the dealer's, where a morning goes a long way before it goes wrong.
 import random { Rng }
 import ./app { App }
-import ./dealer { Day, Week }
+import ./dealer { Date }
 import ./machine { Trigger }
 import ./morning { Job }
 
 // Builds the dealer's machine, and returns the game as it stands then and after each of some moves.
-pub fn games(week: Week, day: Day, move_count: Size, is_lie_in: Bool = false) -> List<App> {
-  var state = App.new(week, day, is_lie_in: is_lie_in), rng = random.new(week)
+pub fn games(date: Date, move_count: Size, is_lie_in: Bool = false) -> List<App> {
+  var state = App.new(date, is_lie_in: is_lie_in), rng = random.new(date.week)
   for _ in 0..state.deal.hand.size { state.take_hint() }
 
   var seen: List<App> = [state]

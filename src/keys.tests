@@ -16,7 +16,7 @@ pub const ctrl_c = "\x03"
 //
 //     a Tipping Bed   b Roller Rug   c Toy Railway   d Swinging Boot   e Revolving Door
 //     f Trouser Hoist   g Boot Jack   h Toaster   i Buttering Arm
-pub const first_monday = Date { week: 1, day: :monday }
+pub const first_monday = Date(1, :monday)
 
 // These build machines that win it at 7:20 (a single chain), at 7:08 (par) and at 7:06.
 pub const slow = "a10f1ag1fd1gb2dh3bi3hc3ie4c"
@@ -27,7 +27,7 @@ pub const quick = "a10b10g2bc20f20h3fd3gi4de4d"
 pub const clear = "axbxcxdxexfxgxhxix"
 
 // This hand's time limit is 7:15, or 7:25 in a lie-in.
-pub const first_friday = Date { week: 1, day: :friday }
+pub const first_friday = Date(1, :friday)
 
 // These build machines for it that have the Revolving Door due at 7:25 and at 7:26.
 pub const just_in_lie_in = "b10i10a1ih2io2hf1oj2oc2fk3cl3ke3ld3em4dn4dp4ng4p"

@@ -3,11 +3,12 @@
 import server/scenarios
 import ./app { App }
 import ./commands { at_home, bed, monday_advice, parting_lines, play, press, quit, screen }
+import ./dealer { Date }
 import ./keys { first_friday, first_monday, just_after_lie_in, just_in_lie_in, left, up }
 import ./player { Player, smile }
 
 test "a lie-in gives each day ten more minutes, with its usual cards and par" {
-  var player = Player.on(first_monday, is_lie_in: true), usual = App.new(1, :monday)
+  var player = Player.on(first_monday, is_lie_in: true), usual = App.new(first_monday)
   for (limit, par) in [
     ("7:36", "7:08"),
     ("7:29", "7:09"),
@@ -25,7 +26,7 @@ test "a lie-in gives each day ten more minutes, with its usual cards and par" {
 }
 
 test "the longest title and goals fit in a lie-in" {
-  var player = Player(App.new(u32.max_value(), :wednesday, is_lie_in: true))
+  var player = Player.on(Date(u32.max_value(), :wednesday), is_lie_in: true)
   shown = player.screen()
   expect shown.contains("█ The Getting Up Machine - Wednesday, week 4294967295 (lie-in) █")
   expect shown.contains("trousers on, shirt on, boots on, hat on, had tea, dry, unbuttered")
@@ -94,7 +95,7 @@ test "a win that needs the lie-in says why it has no stars, and leaves the diary
   expect player.game.diary == before
   expect not player.press(" \r{left}").contains("stars")
 
-  var usual = Player(App.new(1, :friday, player.game.diary))
+  var usual = Player(App.new(first_friday, player.game.diary))
   expect usual.game.entry() == player.game.entry()
   expect usual.press(" \r").contains("7:16 Time is up.")
 }

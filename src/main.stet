@@ -51,8 +51,8 @@ fn run_on_screen(edit app: App, diary_path: Path?) -> ui.Ending {
     Signals.exit_with_signal(signal)
   } else {
     if app.why_unsaved is some(reason) { warn_unsaved(diary_path, reason) }
-    deal = app.deal
-    Console.print("To deal this hand again, run with: --week {deal.week} --day {deal.day.name}")
+    date = app.deal.date
+    Console.print("To deal this hand again, run with: --week {date.week} --day {date.day.name}")
   }
 
   ending
@@ -97,7 +97,7 @@ pub fn main() -> u8 {
   }
 
   date = opening_date(options, file.saved.last_played)
-  var app = App.new(date.week, date.day, file.saved, is_lie_in: options.lie_in)
+  var app = App.new(date, file.saved, is_lie_in: options.lie_in)
   if diary_path is none and not options.no_diary { app.set_why_unsaved("there's no home folder") }
   app.open_rules()
   ending = with Saving = Desk.new(file) {

@@ -1,6 +1,6 @@
 import ./machines { chain, good_layout }
 import ./cards { Card }
-import ./dealer { Day, Week }
+import ./dealer { Date }
 import ./games { games }
 import ./model { Model, route }
 import ./world { Place }
@@ -55,9 +55,9 @@ test "in one minute, a gadget sees what the one above it did" {
   expect Morning.new(built, job).missing_at(0) == [:yes(:up)]
 }
 
-test "any morning goes as a plain model says" (week: Week, day: Day) {
+test "any morning goes as a plain model says" (date: Date) {
   set_time_limit(120s)
-  for game in games(week, day, 30) {
+  for game in games(date, 30) {
     asked = game.deal.usual_job
     (morning, model) = (Morning.new(game.built, asked), Model.new(game.built, asked))
     expect morning.cues.map(cue => (cue.minute, cue.room(), cue.card))

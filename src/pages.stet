@@ -86,15 +86,15 @@ fn spread_row(position: Size, card: Card) {
 }
 
 pub fn show_diary(edit state: App, page: DiaryPage) {
-  panels.heading("Your diary, week {page.week}")
+  panels.heading("Your diary, week {page.picked.week}")
   ui.column(height: :fill, gap: 1, padding: (2, 1), () => {
     ui.label(diary_row("  Day", "Par", "Hints", "Best"), style: styles.faint)
     var total = 0
     for deal in page.deals {
       entry = state.diary.entry(deal)
       if entry.best is some(win) { total += win.stars }
-      is_picked = deal.day == page.picked
-      day = "{if is_picked { "›" } else { " " }} {deal.day.title}"
+      is_picked = deal.date == page.picked
+      day = "{if is_picked { "›" } else { " " }} {deal.date.day.title}"
       hints = entry.hints.with_noun("hint", "hints")
       row = diary_row(day, time_of_day(deal.par()), hints, progress(entry))
       ui.label(row, style: if is_picked { styles.chosen } else { styles.plain })
@@ -110,11 +110,11 @@ pub fn show_diary(edit state: App, page: DiaryPage) {
     ("Esc", "workshop"),
     ("q", "quit"),
   ])
-  if ui.is_pressed(:up) { state.pick_day(Int(page.picked) - 1) }
-  if ui.is_pressed(:down) { state.pick_day(Int(page.picked) + 1) }
-  if ui.is_pressed(:left) { state.open_diary(page.week -% 1, page.picked) }
-  if ui.is_pressed(:right) { state.open_diary(page.week +% 1, page.picked) }
-  if ui.is_pressed(:enter) { state.play(page.week, page.picked) }
+  if ui.is_pressed(:up) { state.pick_day(Int(page.picked.day) - 1) }
+  if ui.is_pressed(:down) { state.pick_day(Int(page.picked.day) + 1) }
+  if ui.is_pressed(:left) { state.open_diary(page.picked.week_earlier()) }
+  if ui.is_pressed(:right) { state.open_diary(page.picked.week_later()) }
+  if ui.is_pressed(:enter) { state.play(page.picked) }
   if ui.is_pressed(:escape) or ui.is_pressed(:char('y')) { state.back_to_building() }
 }
 

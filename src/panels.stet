@@ -9,7 +9,7 @@ import ./timetable { cues_of }
 // The house, with the day's goals and the order of firing below it.
 pub fn stage(state: App, scene: Scene) {
   deal = state.deal
-  var title = "The Getting Up Machine - {deal.day.title}, week {deal.week}"
+  var title = "The Getting Up Machine - {deal.date.day.title}, week {deal.date.week}"
   if state.is_lie_in { title.add(" (lie-in)") }
   ui.canvas(height: :fixed(house.rows), (edit frame) => {
     house.draw(edit frame, title, deal.hand, state.built, scene)

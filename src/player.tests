@@ -20,7 +20,7 @@ pub fn Player.new(take game: App, size: (Int, Int) = (80, 24)) -> Player {
 }
 
 pub fn Player.on(date: Date, is_lie_in: Bool = false) -> Player {
-  Player(App.new(date.week, date.day, is_lie_in: is_lie_in))
+  Player(App.new(date, is_lie_in: is_lie_in))
 }
 
 // Returns the screen after these keys are typed.

@@ -1,5 +1,5 @@
 import ./app { App }
-import ./dealer { Day, Deal, Week }
+import ./dealer { Date, Day, Deal }
 import ./games { games }
 import ./machines { chain, few_cards, good_layout }
 import ./model { Model, clock, route }
@@ -81,7 +81,7 @@ test "a gadget that never fires is traced along its strings" {
 }
 
 test "a condition that only a misfire could supply isn't called out of reach" {
-  deal = Deal.new(4, :thursday)
+  deal = Deal.new(Date(4, :thursday))
   built = chain([(:tipping_bed, :bedroom), (:soap_slide, :bedroom), (:steam_piston, :bedroom)])
   morning = Morning.new(built, deal.usual_job)
   expect of_step(morning, built, deal.hand, 2).headline
@@ -92,9 +92,9 @@ test "a condition that only a misfire could supply isn't called out of reach" {
   ]
 }
 
-test "every report says only what's true, and leaves nothing out" (week: Week, day: Day) {
+test "every report says only what's true, and leaves nothing out" (date: Date) {
   set_time_limit(120s)
-  for game in games(week, day, 30) { _ = check_reports(game) }
+  for game in games(date, 30) { _ = check_reports(game) }
 }
 
 // If the drawn games grew tame, the test above would pass without having read much.
@@ -103,7 +103,7 @@ test "the drawn games bring out each thing that a report can say" {
   var said = ""
   for week in 0..4 {
     for day in Day.all {
-      for game in games(u32(week), day, 60) { said.add(check_reports(game)) }
+      for game in games(Date(u32(week), day), 60) { said.add(check_reports(game)) }
     }
   }
 

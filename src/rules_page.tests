@@ -1,6 +1,5 @@
 // The page of rules that a game opens on, and that ? brings back.
-import ./app { App }
-import ./dealer { Day }
+import ./dealer { Date, Day }
 import ./keys { escape, first_friday, first_monday, just_in_lie_in, keys_to_build, slow }
 import ./player { Player, screen_after }
 
@@ -42,7 +41,7 @@ test "the rules tell of each number of stars that a win can earn, and lose no ke
     (Day.friday, "w".repeat(16)),
     (Day.friday, just_in_lie_in),
   ] {
-    var winner = Player(App.new(1, day, is_lie_in: is_lie_in))
+    var winner = Player.on(Date(1, day), is_lie_in: is_lie_in)
     if not winner.press("{keys} \r").contains("It works!") { continue }
     stars = winner.game.entry().best?.stars else 0
     expect promises.contains(["no stars", "one star", "two", "three stars"][stars])

@@ -2,7 +2,7 @@
 import extra/tui { Key }
 import ./app { App }
 import ./cards { Card }
-import ./dealer { Day, Week }
+import ./dealer { Date }
 import ./games { expected_job, games }
 import ./machine { Gadget }
 import ./model { Model, State, clock }
@@ -41,7 +41,7 @@ fn shelf_label(game: App, model: Model, gadget: Gadget, fired: Size) -> Text {
 // Checks the house and the two lines below it, once `fired` gadgets have fired.
 fn check_stage(screen: Screen, game: App, model: Model, fired: Size, minute: Int) {
   job = expected_job(game)
-  wants = game.deal.day.wants.map(want => want.if_true).join(", ")
+  wants = game.deal.date.day.wants.map(want => want.if_true).join(", ")
   expect screen.at(0, goal_row, 80) == "Out by {clock(job.last_minute)}  {wants}, dry, unbuttered"
   expect squeezed(screen.rows[order_row]) == "Order {order_line(game, model)}"
   expect screen.rows[1].contains("Clock {clock(minute)} ")
@@ -106,7 +106,7 @@ fn check_screens(game: App) {
   has_won = model.unmet_goals.is_empty()
   expect ending.rows[key_row].contains("next day") == has_won
   _ = player.press("\r")
-  expect (player.game.deal.day != game.deal.day) == has_won
+  expect (player.game.deal.date.day != game.deal.date.day) == has_won
 }
 
 // The keys that a word on the screen stands for. A range such as "1-4" is tried at its ends.
@@ -133,21 +133,21 @@ fn Screen.offered_keys(self) -> List<Key> {
   (@rows[key_row].words().map(word => copy word) + advice).flat_map(word => keys_named(word))
 }
 
-test "each page shows the true order, times, ticks and report" (week: Week, day: Day) {
+test "each page shows the true order, times, ticks and report" (date: Date) {
   set_time_limit(120s)
-  for game in games(week, day, 8) { check_screens(game) }
+  for game in games(date, 8) { check_screens(game) }
 }
 
-test "each page of a lie-in shows the true order, times, ticks and report" (week: Week, day: Day) {
+test "each page of a lie-in shows the true order, times, ticks and report" (date: Date) {
   set_time_limit(120s)
-  for game in games(week, day, 8, is_lie_in: true) { check_screens(game) }
+  for game in games(date, 8, is_lie_in: true) { check_screens(game) }
 }
 
 test "in a lie-in, the usual last minute earns stars, and the next doesn't" {
   set_time_limit(120s)
   minutes_late = each(0, 1)
   for week in 0..100 {
-    for game in games(u32(week), :friday, 30, is_lie_in: true) {
+    for game in games(Date(u32(week), :friday), 30, is_lie_in: true) {
       model = Model.new(game.built, expected_job(game))
       if model.unmet_goals.is_empty()
           and model.end_minute == game.deal.usual_job.last_minute + minutes_late {
@@ -160,14 +160,9 @@ test "in a lie-in, the usual last minute earns stars, and the next doesn't" {
 }
 
 // The screens put an ellipsis where text has no room.
-test "whatever key is pressed, nothing is cut off" (
-  week: Week,
-  day: Day,
-  pick: u8,
-  is_lie_in: Bool,
-) {
+test "whatever key is pressed, nothing is cut off" (date: Date, pick: u8, is_lie_in: Bool) {
   set_time_limit(120s)
-  game = games(week, day, 6, is_lie_in)[6]
+  game = games(date, 6, is_lie_in)[6]
   card = letter(game, game.deal.hand[pick % game.deal.hand.size])
   for opening in [card, "{card}t"] {
     for key in "01234abcdefghijklmnoptuvwxy?\t ".chars {
@@ -178,9 +173,9 @@ test "whatever key is pressed, nothing is cut off" (
   }
 }
 
-test "each screen takes the keys that it offers" (week: Week, day: Day) {
+test "each screen takes the keys that it offers" (date: Date) {
   set_time_limit(120s)
-  for game in games(week, day, 3) {
+  for game in games(date, 3) {
     for opening in ["", "a1t", "?", "y", "\t", " ", " \r"] {
       var player = Player(game)
       _ = player.press(opening)

@@ -1,6 +1,6 @@
 // Stars and bests, as a player earns them and brings them back.
 import ./app { App }
-import ./dealer { Deal }
+import ./dealer { Date, Deal }
 import ./diary { Entry, Win }
 import ./keys { clear, down, escape, first_monday, left, level, quick, right, slow, up }
 import ./machine { Machine }
@@ -93,18 +93,18 @@ test "v only says so if there's no best" {
 
 test "the diary agrees with a plain history of two hands" (acts: Acts) {
   set_time_limit(120s)
-  deals = [Deal.new(1, :monday), Deal.new(1, :tuesday)]
+  deals = [Deal.new(first_monday), Deal.new(Date(1, :tuesday))]
   var player = Player.on(first_monday), histories = [History {}, History {}]
   for act in [Act.lay_slow] + acts {
     if act is :restart | :sleep_late {
       player =
-        Player(App.new(1, player.game.deal.day, player.game.diary, is_lie_in: act is :sleep_late))
+        Player(App.new(player.game.deal.date, player.game.diary, is_lie_in: act is :sleep_late))
     }
 
     _ = player.press(act.keys + escape)
 
     deal = player.game.deal
-    edit history = histories[Int(deal.day)]
+    edit history = histories[Int(deal.date.day)]
     if act is :monday | :tuesday | :restart | :sleep_late {
       expect player.game.built == history.built
     }

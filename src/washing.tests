@@ -1,6 +1,5 @@
 // What a player sees when he's washed, or can't be for what he has on.
-import ./app { App }
-import ./dealer { Day }
+import ./dealer { Date, Day }
 import ./player { Player, key_row, order_row }
 
 // Types the keys, and steps on through the morning until that gadget fires at that time. Returns
@@ -32,7 +31,7 @@ test "a card that washes him shows all that it needs, in the workshop and among 
     (6, Day.thursday, "i", "buttered", "washed, unbuttered"),
   )
   needs = "him here, {supply}, socks off, trousers off, shirt off, boots off, coat off, hat off"
-  var player = Player(App.new(u32(week), day))
+  var player = Player.on(Date(u32(week), day))
   expect player.press(card).words(40, 40).ends_with("Needs {needs} Changes {rest}")
 
   spread = player.press("\t")
@@ -41,7 +40,7 @@ test "a card that washes him shows all that it needs, in the workshop and among 
 }
 
 test "in his socks, the Sponge Wheel only soaks him" {
-  var player = Player(App.new(13, :wednesday))
+  var player = Player.on(Date(13, :wednesday))
   (told, now) = page_at(edit player, "a10j1ab1jf10h2b", "7:08", "Sponge Wheel")
   expect told
     == "7:08 The Sponge Wheel misfires, and soaks him!"
@@ -52,7 +51,7 @@ test "in his socks, the Sponge Wheel only soaks him" {
 }
 
 test "in his socks, the Hungry Cat leaves him buttered" {
-  var player = Player(App.new(6, :thursday))
+  var player = Player.on(Date(6, :thursday))
   expect page_at(edit player, "k10p1ki1p", "7:03", "Buttering Arm").0.contains("butters him")
   (told, now) = page_at(edit player, "", "7:06", "Hungry Cat")
   expect told
@@ -61,28 +60,28 @@ test "in his socks, the Hungry Cat leaves him buttered" {
 }
 
 test "a wash that misfires names each garment, with the gadget that put it on and the minute" {
-  var wednesday = Player(App.new(13, :wednesday))
+  var wednesday = Player.on(Date(13, :wednesday))
   expect page_at(edit wednesday, "a10j1ak1jb1km2bf20h2m", "7:11", "Sponge Wheel").0
     == "7:11 The Sponge Wheel misfires, and soaks him!"
       + " • Missing: socks off. The Sock Roller removed that at 7:03."
       + " • Missing: boots off. The Boot Mallet removed that at 7:05."
       + " • Missing: hat off. The Hat Dropper removed that at 7:09."
 
-  var thursday = Player(App.new(96, :thursday))
+  var thursday = Player.on(Date(96, :thursday))
   expect page_at(edit thursday, "a10l1ab1lg20h2b", "7:09", "Sponge Wheel").0
     == "7:09 The Sponge Wheel misfires, and soaks him!"
       + " • Missing: coat off. The Coat Carousel removed that at 7:04."
 }
 
 test "he can be washed in his earmuffs" {
-  var player = Player(App.new(14, :wednesday))
+  var player = Player.on(Date(14, :wednesday))
   (told, now) = page_at(edit player, "b10a1bc1ag20j2c", "7:06", "Sponge Wheel")
   expect told == "7:06 The Sponge Wheel sponges him from ears to toes."
   expect now == "up, earmuffs on, washed, wet"
 }
 
 test "the hints for Tuesday of week 4 wash him before any garment goes on, and win" {
-  var player = Player(App.new(4, :tuesday))
+  var player = Player.on(Date(4, :tuesday))
   for _ in 0..player.game.deal.hand.size { _ = player.press("w") }
   expect player.press("w").rows[key_row].contains("He smiles")
 

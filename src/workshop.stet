@@ -104,7 +104,7 @@ fn building_keys(edit state: App) {
   if ui.is_pressed(:char('u')) { state.undo() }
   if ui.is_pressed(:char('w')) { state.take_hint() }
   if ui.is_pressed(:char('v')) { state.bring_back_best() }
-  if ui.is_pressed(:char('y')) { state.open_diary(state.deal.week, state.deal.day) }
+  if ui.is_pressed(:char('y')) { state.open_diary(state.deal.date) }
   if ui.is_pressed(:char('r')) { state.redeal() }
   if ui.is_pressed(:char('s')) { state.next_day() }
   if ui.is_pressed(:char('-')) { state.shift(:up) }

@@ -1,5 +1,5 @@
 // The workshop's panels and keys. stars.tests has v, and app.tests has more on hints and undo.
-import ./dealer { Day }
+import ./dealer { Date, Day }
 import ./keys { down, escape, first_monday, keys_to_build, left, right, slow, up }
 import ./player { Player, key_row, order_row, screen_after, smile, squeezed }
 
@@ -12,7 +12,7 @@ test "the workshop shows the goal, the hand and the selected card" {
 }
 
 test "all of every card's face fits in the workshop" (week: u8, day: Day) {
-  var player = Player(App.new(week, day))
+  var player = Player.on(Date(week, day))
   for position, card in copy player.game.deal.hand {
     shown = player.press("{styles.letter_at(position)}")
     expect not shown.contains("…")
@@ -93,9 +93,9 @@ test "a hint leaves a winning machine alone, and adds nothing to undo" {
   expect screen_after("{slow}wuw").contains("He mumbles, \"Roller Rug... Bedroom...\"")
 }
 
-test "any day can be won at the keyboard, without a hint" (week: u32, day: Day) {
+test "any day can be won at the keyboard, without a hint" (date: Date) {
   set_time_limit(120s)
-  var player = Player(App.new(week, day))
+  var player = Player.on(date)
   keys = keys_to_build(player.game.deal.solution, player.game.deal.hand)
   expect player.press("{keys} \r").contains("It works!")
 }

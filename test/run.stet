@@ -7,7 +7,7 @@ import exec
 import settings
 import tasks
 import extra/tui
-import /src/dealer { Day, Deal }
+import /src/dealer { Date, Day, Deal }
 import /src/diary { Diary }
 import /src/diary_file { DiaryFile }
 
@@ -97,9 +97,9 @@ fn write_large_diary() {
   var kept = Diary.new()
   for week in 0..200 {
     for day in Day.all {
-      deal = Deal.new(u32(week), day)
-      kept.come_to(deal.date())
-      kept.keep_machine(deal.date(), deal.solution)
+      deal = Deal.new(Date(u32(week), day))
+      kept.come_to(deal.date)
+      kept.keep_machine(deal.date, deal.solution)
       _ = kept.record_win(deal, deal.solution)
     }
   }
