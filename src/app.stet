@@ -24,11 +24,22 @@ fn DiaryPage.new(picked: Date) -> DiaryPage {
   DiaryPage { picked, deals: Day.all.map(day => Deal.new(Date(picked.week, day))) }
 }
 
-// Page 0 is dawn. Then there's a page for each gadget that fired, and one for the ending. A win
-// gets its verdict when that page is first reached.
-pub data Replay { morning: Morning, page: Size = 0, verdict: Verdict? = none }
+// How a run of the morning counted. A win that needed the lie-in earns no stars.
+pub type Outcome = lost | won(Verdict) | won_by_lie_in
 
-pub fn Replay.last_page(self) -> Size { @morning.fired_count() + 1 }
+// A morning's pages, in order. There's a step for each gadget that fired.
+pub type Page = dawn | step(Size) | ending(Outcome)
+
+// `outcome` is none until the last page is first reached, which is when a win is recorded.
+pub data Replay { morning: Morning, page_number: Size = 0, outcome: Outcome? = none }
+
+pub fn Replay.last_page_number(self) -> Size { @morning.fired_count() + 1 }
+
+pub fn Replay.page(self) -> Page {
+  if @page_number == 0 { return :dawn }
+  if @page_number < @last_page_number() { return :step(@page_number - 1) }
+  :ending(@outcome else panic("reaching the last page settles the outcome"))
+}
 
 // What undo brings back.
 data Snapshot { deal: Deal, built: Machine, selected: Size } where selected < deal.hand.size
@@ -69,10 +80,15 @@ pub type App {
 
   // The morning that's shown is that of the machine in the house, on this day's job.
   claim if @mode is :watching(replay) {
-    replay.morning == Morning.new(@built, @job) and replay.page <= replay.last_page()
+    replay.morning == Morning.new(@built, @job) and replay.page_number <= replay.last_page_number()
   }
 
   claim if @mode is :watching(replay) { is_timetable_of(@built, replay.morning.cues) }
+
+  // Its last page always has an outcome.
+  claim if @mode is :watching(replay) and replay.page_number == replay.last_page_number() {
+    replay.outcome is not none
+  }
 
 pub fn App.new(date: Date, take kept: Diary = Diary.new(), is_lie_in: Bool = false) -> App {
   claim result.is_lie_in == is_lie_in
@@ -156,18 +172,26 @@ pub fn App.start_morning(edit self) {
 }
 
 // Does nothing if the morning has no such page.
-pub fn App.turn_to(edit self, page: Int) {
+pub fn App.turn_to(edit self, page_number: Int) {
+  // An outcome is settled just once, on the last page. After a hint, it has at most one star.
   claim if old @mode is :watching(before)
       and @mode is :watching(after)
-      and after.verdict != before.verdict {
-    after.page == after.last_page()
-      and ((old self).entry().hints == 0 or after.verdict?.win.stars == 1)
+      and after.outcome != before.outcome {
+    before.outcome is none
+      and after.page_number == after.last_page_number()
+      and if after.outcome is some(:won(verdict)) {
+        (old self).entry().hints == 0 or verdict.win.stars == 1
+      }
   }
 
-  if edit @mode is :watching(replay) and 0 <= page <= replay.last_page() {
-    replay.page = page
-    if page == replay.last_page() and replay.verdict is none {
-      replay.verdict = @diary.record_win(@deal, @built)
+  if edit @mode is :watching(replay) and 0 <= page_number <= replay.last_page_number() {
+    replay.page_number = page_number
+    if page_number == replay.last_page_number() and replay.outcome is none {
+      replay.outcome = match @diary.record_win(@deal, @built) {
+        some(verdict) => Outcome.won(verdict)
+        none if replay.morning.ending(@job) is :success => Outcome.won_by_lie_in
+        none => Outcome.lost
+      }
     }
   }
 }

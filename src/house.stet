@@ -21,7 +21,6 @@ pub data Scene {
   results: List<Bool> = [],
   spotlight: Card? = none,
   dimmed: List<Card> = [],
-  warning: Text? = none,
 }
 
 const shell = [
@@ -66,8 +65,6 @@ pub fn draw(edit frame: Frame, title: Str, hand: [Card], built: Machine, scene: 
 
     frame.put_row(left_of(room) + 1, top_of(room) + shelf % shelves_per_room, label)
   }
-
-  if scene.warning is some(warning) { frame.put(1, rows - 1, " {warning} ", styles.bad) }
 
   place = scene.now.place
   sleeper.draw(edit frame, left_of(place) + room_width - 8, top_of(place), scene.now)

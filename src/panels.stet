@@ -1,26 +1,35 @@
 // The parts that several screens have in common.
 import extra/term_ui as ui
 import extra/tui { Run, Style }
-import ./app { App }
+import ./app { App, Mode }
 import ./house { Scene }
 import ./styles { letter_of, run, time_of_day }
 import ./timetable { cues_of }
 
-// The house, with the day's goals and the order of firing below it.
+// The house, with any warning along the ground, and below it the day's goals and the order of
+// firing.
 pub fn stage(state: App, scene: Scene) {
   deal = state.deal
   var title = "The Getting Up Machine - {deal.date.day.title}, week {deal.date.week}"
   if state.is_lie_in { title.add(" (lie-in)") }
   ui.canvas(height: :fixed(house.rows), (edit frame) => {
     house.draw(edit frame, title, deal.hand, state.built, scene)
+    if state.why_unsaved is some(reason) and warns_if_unsaved(state.mode) {
+      frame.put(1, house.rows - 1, " The diary isn't being saved: {reason}. ", styles.bad)
+    }
   })
 
   goal_line(state)
   order_line(state, scene)
 }
 
-pub fn diary_warning(state: App) -> Text? {
-  state.why_unsaved.map(reason => "The diary isn't being saved: {reason}.")
+// The workshop warns, and so does a win's last page.
+fn warns_if_unsaved(mode: Mode) -> Bool {
+  match mode {
+    :building | :tying => true
+    :watching(replay) => replay.page() is :ending(:won(_) | :won_by_lie_in)
+    :reading_rules | :reading_cards | :reading_diary(_) => false
+  }
 }
 
 pub fn goal_line(state: App) {

@@ -1,8 +1,9 @@
 // The screen on which the player steps through the morning, and its keys.
 import extra/term_ui as ui
-import ./app { App, Replay }
+import ./app { App, Outcome, Replay }
 import ./diary { Verdict }
 import ./house { Scene }
+import ./morning { Job, Morning }
 import ./panels
 import ./report { Report }
 import ./styles
@@ -11,65 +12,103 @@ import ./world { Condition, Fact, World }
 // Causes that are deeper than this aren't indented any further, so there's room to read them.
 const max_indent = 8
 
+const dawn_report = Report {
+  headline: "7:00 The inventor snores. The clock tugs its strings.",
+  is_good: true,
+}
+
 pub fn show(edit state: App, replay: Replay) {
   proved require state.mode == :watching(replay)
 
-  scene = scene_of(state, replay)
+  (morning, built, hand) = (replay.morning, state.built, state.deal.hand)
+  match replay.page() {
+    :dawn => show_step(edit state, replay, Scene {}, dawn_report)
+    :step(step) => {
+      told = report.of_step(morning, built, hand, step)
+      show_step(edit state, replay, scene_after(morning, step), told)
+    }
+    :ending(outcome) => {
+      told = report.of_ending(morning, built, hand, state.job)
+      show_ending(edit state, replay, outcome, told)
+    }
+  }
+
+  if ui.is_pressed(:char(' ')) or ui.is_pressed(:right) { state.turn_to(replay.page_number + 1) }
+  if ui.is_pressed(:left) or ui.is_pressed(:backspace) { state.turn_to(replay.page_number - 1) }
+  if ui.is_pressed(:escape) { state.back_to_building() }
+}
+
+fn show_step(edit state: App, replay: Replay, scene: Scene, told: Report) {
   panels.stage(state, scene)
-
-  is_over = replay.page == replay.last_page()
   ui.row(height: :fill, () => {
-    ui.column(width: :fill, () => {
-      panels.heading(
-        if is_over { "The end" } else { "Step {replay.page} of {replay.morning.fired_count()}" }
-      )
-
-      // Each page has a name of its own, so that it opens at the top.
-      ui.scroll("page {replay.page}", () => {
-        show_report(report_of(state, replay))
-        if is_over and replay.morning.ending(state.job) is :success {
-          match replay.verdict {
-            some(verdict) => show_verdict(verdict, state.deal.par())
-            none => show_why_no_stars(state.deal.usual_job.last_minute)
-          }
-        }
-      })
-    })
-
-    if not is_over { ui.column(width: :fixed(26), () => show_facts(scene.now)) }
+    title = "Step {replay.page_number} of {replay.morning.fired_count()}"
+    report_panel(replay, title, () => show_report(told))
+    ui.column(width: :fixed(26), () => show_facts(scene.now))
   })
 
-  keys(edit state, replay)
+  panels.key_line(state, [
+    ("Space", "step"),
+    ("←", "back"),
+    ("Enter", "to the end"),
+    ("↑↓", "scroll"),
+    ("Esc", "workshop"),
+    ("q", "quit"),
+  ])
+  if ui.is_pressed(:enter) { state.turn_to(replay.last_page_number()) }
 }
 
-fn scene_of(state: App, replay: Replay) -> Scene {
-  morning = replay.morning
-  if replay.page == 0 { return Scene {} }
+fn show_ending(edit state: App, replay: Replay, outcome: Outcome, told: Report) {
+  panels.stage(state, last_scene(replay.morning, state.job))
+  ui.row(height: :fill, () => report_panel(replay, "The end", () => {
+    show_report(told)
+    match outcome {
+      :lost => {}
+      :won(verdict) => show_verdict(verdict, state.deal.par())
+      :won_by_lie_in => show_why_no_stars(state.deal.usual_job.last_minute)
+    }
+  }))
 
-  fired = min(replay.page, morning.fired_count())
-  results = List.filled_by(fired, step => morning.worked(step))
-  var now = morning.worlds[fired]
-  if replay.page < replay.last_page() {
-    cue = morning.cues[fired - 1]
-    return Scene { now, minute: cue.minute, results, spotlight: cue.card }
-  }
-
-  ending = morning.ending(state.job)
-  if ending is :overslept { now.bring_about(:yes(:awake)) }
-  warning = if ending is :success { panels.diary_warning(state) } else { none }
-  Scene { now, minute: morning.end_minute(state.job), results, warning }
+  if outcome is :lost { loss_keys(edit state) } else { win_keys(edit state) }
 }
 
-fn report_of(state: App, replay: Replay) -> Report {
-  proved require state.mode == :watching(replay)
+fn loss_keys(edit state: App) {
+  panels.key_line(state, [("Enter", "workshop"), ("←", "back"), ("↑↓", "scroll"), ("q", "quit")])
+  if ui.is_pressed(:enter) { state.back_to_building() }
+}
 
-  if replay.page == 0 {
-    Report { headline: "7:00 The inventor snores. The clock tugs its strings.", is_good: true }
-  } else if replay.page < replay.last_page() {
-    report.of_step(replay.morning, state.built, state.deal.hand, replay.page - 1)
-  } else {
-    report.of_ending(replay.morning, state.built, state.deal.hand, state.job)
+fn win_keys(edit state: App) {
+  panels.key_line(state, [("Enter", "next day"), ("←", "back"), ("Esc", "workshop"), ("q", "quit")])
+  if ui.is_pressed(:enter) { state.next_day() }
+}
+
+fn scene_after(morning: Morning, step: Size) -> Scene {
+  cue = morning.cues[step]
+  Scene {
+    now: morning.worlds[step + 1],
+    minute: cue.minute,
+    results: first_results(morning, step + 1),
+    spotlight: cue.card,
   }
+}
+
+fn last_scene(morning: Morning, job: Job) -> Scene {
+  var now = morning.last_world()
+  if morning.ending(job) is :overslept { now.bring_about(:yes(:awake)) }
+  results = first_results(morning, morning.fired_count())
+  Scene { now, minute: morning.end_minute(job), results }
+}
+
+fn first_results(morning: Morning, count: Size) -> List<Bool> {
+  List.filled_by(count, step => morning.worked(step))
+}
+
+fn report_panel(replay: Replay, title: Str, contents: fn()) {
+  ui.column(width: :fill, () => {
+    panels.heading(title)
+
+    // Each page has a name of its own, so that it opens at the top.
+    ui.scroll("page {replay.page_number}", contents)
+  })
 }
 
 fn show_report(told: Report) {
@@ -114,34 +153,4 @@ fn show_facts(now: World) {
   var facts = Fact.all.filter(fact => now.has(fact)).map(fact => Condition.yes(fact))
   if not now.has(:up) { facts.insert(0, :no(:up)) }
   ui.column(padding: (2, 0), () => ui.text(styles.labels(facts)))
-}
-
-fn keys(edit state: App, replay: Replay) {
-  is_over = replay.page == replay.last_page()
-  if is_over and replay.morning.ending(state.job) is :success {
-    panels.key_line(state, [
-      ("Enter", "next day"),
-      ("←", "back"),
-      ("Esc", "workshop"),
-      ("q", "quit"),
-    ])
-    if ui.is_pressed(:enter) { state.next_day() }
-  } else if is_over {
-    panels.key_line(state, [("Enter", "workshop"), ("←", "back"), ("↑↓", "scroll"), ("q", "quit")])
-    if ui.is_pressed(:enter) { state.back_to_building() }
-  } else {
-    panels.key_line(state, [
-      ("Space", "step"),
-      ("←", "back"),
-      ("Enter", "to the end"),
-      ("↑↓", "scroll"),
-      ("Esc", "workshop"),
-      ("q", "quit"),
-    ])
-    if ui.is_pressed(:enter) { state.turn_to(replay.last_page()) }
-  }
-
-  if ui.is_pressed(:char(' ')) or ui.is_pressed(:right) { state.turn_to(replay.page + 1) }
-  if ui.is_pressed(:left) or ui.is_pressed(:backspace) { state.turn_to(replay.page - 1) }
-  if ui.is_pressed(:escape) { state.back_to_building() }
 }

@@ -17,7 +17,7 @@ pub fn show(edit state: App) {
   is_tying = state.mode is :tying
   dimmed =
     state.deal.hand.filter(other => is_tying and other != card and not can_pull(state, other))
-  panels.stage(state, Scene { spotlight: card, dimmed, warning: panels.diary_warning(state) })
+  panels.stage(state, Scene { spotlight: card, dimmed })
 
   ui.row(height: :fill, () => {
     ui.column(width: :fixed(2 * hand_column_width), () => {
