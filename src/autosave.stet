@@ -1,47 +1,43 @@
 // Saves the diary whenever it has changed.
-import io
 import ./app { App }
 import ./diary { Diary }
-import ./diary_file { DiaryFile, Unusable }
+import ./storage { Storage }
 
 // The view runs in a task of its own, on copies of the game's state. An open file can't be copied,
-// so it stays here and is lent out for each save.
-pub shared port Saving = Desk { has_tried, lend, put_back }
+// so the storage stays here and is lent out for each save.
+pub shared port Saving = Desk { has_tried, lend, put_back, parting_warning }
 
-pub type Desk { file: DiaryFile?, tried: Diary }
+pub type Desk { storage: Storage?, tried: Diary }
 
-pub fn Desk.new(take file: DiaryFile) -> Desk { Desk { tried: file.saved, file } }
+pub fn Desk.new(take storage: Storage) -> Desk { Desk { tried: storage.saved(), storage } }
 
 fn Desk.has_tried(self, kept: Diary) -> Bool { @tried == kept }
 
-fn Desk.lend(edit self) -> DiaryFile? { @file.take() }
+fn Desk.lend(edit self) -> Storage? { @storage.take() }
 
-fn Desk.put_back(edit self, take file: DiaryFile, take tried: Diary) { self = Desk { file, tried } }
+fn Desk.put_back(edit self, take storage: Storage, take tried: Diary) {
+  self = Desk { storage, tried }
+}
+
+fn Desk.parting_warning(self, reason: Str) -> LogLine {
+  storage = @storage else panic("the last save is over")
+  storage.parting_warning(reason)
+}
 
 // After a save has failed, the next change brings the next try.
-pub fn save_if_changed(edit state: App, path: Path) {
-  if not Saving.has_tried(state.diary) { save(edit state, path) }
+pub fn save_if_changed(edit state: App) {
+  if not Saving.has_tried(state.diary) { save(edit state) }
 }
 
-pub fn save_before_leaving(edit state: App, path: Path) {
-  if state.why_unsaved is none { save_if_changed(edit state, path) } else { save(edit state, path) }
+// Tries once more, even if nothing has changed since a save failed. Returns a warning if the diary
+// is still unsaved.
+pub fn save_before_leaving(edit state: App) -> LogLine? {
+  if state.why_unsaved is none { save_if_changed(edit state) } else { save(edit state) }
+  Saving.parting_warning(try state.why_unsaved)
 }
 
-fn save(edit state: App, path: Path) {
-  var file = Saving.lend() else panic("one save runs at a time")
-  state.set_why_unsaved(none)
-  file.save(path, state.diary) catch e {
-    state.set_why_unsaved(match e {
-      Unusable(problem) => "{problem.reason}"
-      io.Error(failure) => short_reason(failure)
-    })
-  }
-
-  Saving.put_back(file, state.diary)
-}
-
-// The screen has half a line for this, which leaves no room for the path.
-fn short_reason(failure: io.Error) -> Text {
-  if failure.reason is :not_file { return "it isn't a plain file" }
-  io.Error { ..failure, path: "" }.unquoted().trim_prefix(": ")
+fn save(edit state: App) {
+  var storage = Saving.lend() else panic("one save runs at a time")
+  state.set_why_unsaved(storage.try_to_save(state.diary))
+  Saving.put_back(storage, state.diary)
 }

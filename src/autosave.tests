@@ -2,15 +2,18 @@
 // backups.tests has the warnings for a diary that was replaced, and main.tests checks that the
 // warning at quitting goes to standard error.
 import file_details
+import io
 import system { FsError }
 import server/scenarios { HostProcess, main_host, read_file, set_disk_fault, wait, write_file }
 import ./commands {
   at_home, bed, monday_advice, parting_lines, parting_words, play, press, quit, rug, screen,
   warning,
 }
+import ./diary_file { DiaryFile, Unusable }
 import ./keys { clear, ctrl_c, escape, first_friday, first_monday, just_in_lie_in, quick, slow }
 import ./main
 import ./player { Player }
+import ./storage { short_reason }
 
 fn rename(from: Path, to: Path) { main_host().run_function(() => io.rename(from, to)) }
 

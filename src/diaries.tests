@@ -26,5 +26,5 @@ pub type Version = Int where 0 <= it <= 2
 
 pub fn write(kept: Diary) {
   var file = DiaryFile.open("diary")
-  file.save("diary", kept)
+  file.save(kept)
 }

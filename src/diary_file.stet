@@ -17,39 +17,38 @@ pub table Unusable | reason: LogLine {
 }
 
 pub type DiaryFile {
+  pub readonly path: Path,
   // The diary that it opened with, or last saved.
-  pub readonly saved: Diary = Diary.new(),
+  pub readonly saved: Diary,
   // If a save has failed since, the diaries that it may have left in the file.
   left_behind: List<Diary> = [],
   // None unless a file could be written, and was last seen to be this game's. It may have moved.
   lock: io.File? = none,
 }
 
-pub fn DiaryFile.unopened() -> DiaryFile { DiaryFile {} }
-
 // Reads the diary, and keeps other games out until the result is dropped.
 pub fn DiaryFile.open(path: Path) -> DiaryFile {
   {
     file = open_locked(path)
-    DiaryFile { saved: diary_from(file.read_all()), lock: file }
+    DiaryFile { path, saved: diary_from(file.read_all()), lock: file }
   } catch io.Error(_) {
     // If it can't be made or written, the first save will say why.
-    DiaryFile { saved: read_only(path) }
+    DiaryFile { path, saved: read_only(path) }
   }
 }
 
-pub fn DiaryFile.save(edit self, path: Path, kept: Diary) {
-  @left_behind = [@take_over(path), kept]
-  overwrite(path, encode(kept))
+pub fn DiaryFile.save(edit self, kept: Diary) {
+  @left_behind = [@take_over(), kept]
+  overwrite(@path, encode(kept))
   @saved = kept
   @left_behind.clear()
 }
 
 // Locks the file and returns its diary, or fails if a save would erase what something else put
 // there.
-fn DiaryFile.take_over(edit self, path: Path) -> Diary {
-  new_lock: io.File? = if @has_lock_on(path) { none } else { open_locked(path) }
-  found = @read_own_diary(path) catch Unusable(problem) {
+fn DiaryFile.take_over(edit self) -> Diary {
+  new_lock: io.File? = if @has_lock() { none } else { open_locked(@path) }
+  found = @read_own_diary() catch Unusable(problem) {
     // Give up whichever lock is on this file, so that another game may open it.
     if new_lock is none { @lock = none }
     fail problem
@@ -60,14 +59,14 @@ fn DiaryFile.take_over(edit self, path: Path) -> Diary {
 }
 
 // The lock keeps out only other games, so the file is read before every save.
-fn DiaryFile.read_own_diary(self, path: Path) -> Diary {
-  found = diary_from(io.read(path))
+fn DiaryFile.read_own_diary(self) -> Diary {
+  found = diary_from(io.read(@path))
   if not (found.is_blank() or found == @saved or @left_behind.has(found)) { fail Unusable.replaced }
   found
 }
 
-fn DiaryFile.has_lock_on(self, path: Path) -> Bool {
-  @lock is some(held) and io.stat(path) is some(named) and named.is_same_file(held.stat())
+fn DiaryFile.has_lock(self) -> Bool {
+  @lock is some(held) and io.stat(@path) is some(named) and named.is_same_file(held.stat())
 }
 
 // Opens the file to write, and makes it first if it's missing.

@@ -49,7 +49,7 @@ fn reason_by(name: Path, trouble: Trouble, is_from_start: Bool) -> system.FsErro
   io.remove_tree("drive")
   io.make_folders("drive/folder")
   io.save("drive/folder/diary", encode(small))
-  var file = if is_from_start { DiaryFile.unopened() } else { DiaryFile.open(name) }
+  opened_earlier: DiaryFile? = if is_from_start { none } else { DiaryFile.open(name) }
   match trouble {
     :no_trouble => {}
     :file_is_gone => io.remove("drive/folder/diary")
@@ -67,9 +67,9 @@ fn reason_by(name: Path, trouble: Trouble, is_from_start: Bool) -> system.FsErro
     :disk_is_full => Fs.free_bytes = 0
   }
 
-  if is_from_start { file = DiaryFile.open(name) }
+  var file = opened_earlier else DiaryFile.open(name)
   var reason: system.FsError? = none
-  file.save(name, large) catch io.Error(failure) { reason = failure.reason }
+  file.save(large) catch io.Error(failure) { reason = failure.reason }
   Fs.free_bytes = 1_000_000
   reason
 }
@@ -95,7 +95,7 @@ test "a read-only diary opens, but isn't saved" {
   file_details.chmod("diary", 0o444)
   var file = DiaryFile.open("diary")
   expect file.saved == small
-  expect file.save("diary", large) fails io.Error { reason: :denied, .. }
+  expect file.save(large) fails io.Error { reason: :denied, .. }
 }
 
 test "a save through a link ends just as it does without the link" {
@@ -114,7 +114,7 @@ test "a second game is kept out, before and after a save, under any name" {
   var first = DiaryFile.open("diary")
   file_details.make_symlink("diary", "alias")
   expect DiaryFile.open("diary") fails Unusable(:in_use)
-  first.save("diary", small)
+  first.save(small)
   expect DiaryFile.open("diary") fails Unusable(:in_use)
   expect DiaryFile.open("alias") fails Unusable(:in_use)
   expect DiaryFile.open("other") succeeds
@@ -125,36 +125,36 @@ test "a second game is kept out, before and after a save, under any name" {
 test "a diary that can't be read for a while stays locked" {
   var file = DiaryFile.open("diary")
   file_details.chmod("diary", 0o200)
-  expect file.save("diary", small) fails io.Error { reason: :denied, .. }
+  expect file.save(small) fails io.Error { reason: :denied, .. }
   file_details.chmod("diary", 0o644)
   expect DiaryFile.open("diary") fails Unusable(:in_use)
 }
 
 test "a diary that's deleted during play is made and locked again" {
   var file = DiaryFile.open("diary")
-  file.save("diary", small)
+  file.save(small)
   io.remove("diary")
-  file.save("diary", large)
+  file.save(large)
   expect io.read("diary") == encode(large)
   expect DiaryFile.open("diary") fails Unusable(:in_use)
 }
 
 test "a diary that's moved aside stays locked, while another that's in its place is refused" {
   var file = DiaryFile.open("diary")
-  file.save("diary", small)
+  file.save(small)
   io.rename("diary", "aside")
   io.save("diary", encode(large))
-  expect file.save("diary", small) fails Unusable(:replaced)
+  expect file.save(small) fails Unusable(:replaced)
   expect DiaryFile.open("diary") succeeds
   expect DiaryFile.open("aside") fails Unusable(:in_use)
 }
 
 test "a diary that turns up during play isn't written over" {
   var file = DiaryFile.open("disk/diary")
-  expect file.save("disk/diary", small) fails io.Error { reason: :missing, .. }
+  expect file.save(small) fails io.Error { reason: :missing, .. }
   io.make_folders("disk")
   io.save("disk/diary", encode(large))
-  expect file.save("disk/diary", small) fails Unusable(:replaced)
+  expect file.save(small) fails Unusable(:replaced)
   expect DiaryFile.open("disk/diary").saved == large
 }
 
@@ -166,18 +166,17 @@ test "a save erases nothing that it didn't write, and is refused for nothing els
   var theirs: List<u8>? = none
   for event in events + [Event.save(0)] {
     match event {
-      :save(version) if theirs is not none =>
-        expect file.save("diary", versions[version]) fails Unusable(_)
+      :save(version) if theirs is not none => expect file.save(versions[version]) fails Unusable(_)
       :save(version) => {
         last_saved = versions[version]
-        file.save("diary", last_saved)
+        file.save(last_saved)
         expect io.read("diary") == encode(last_saved)
       }
       :failing_save(version, step) => {
         var kept = versions[version]
         kept.count_hint(deal.date)
         Fs.failing_changes = [step % 6]
-        file.save("diary", kept) catch _ {}
+        file.save(kept) catch _ {}
         Fs.failing_changes = []
         if file.saved == kept { last_saved = kept }
       }

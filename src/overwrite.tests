@@ -13,7 +13,7 @@ fn check_broken_save(after: Diary, step: Int, power_cut: Int?) {
   var file = DiaryFile.open("diary")
   before = file.saved
   if power_cut is none { Fs.failing_changes = [step] } else { Disk.power_loss_after = step }
-  file.save("diary", after) catch _ {}
+  file.save(after) catch _ {}
   is_saved = file.saved == after
   _ = take file
   if power_cut is some(seed) { Disk.restart(seed) } else { Fs.failing_changes = [] }
@@ -27,12 +27,12 @@ fn check_broken_save(after: Diary, step: Int, power_cut: Int?) {
 
 test "a full disk leaves the old diary, until there's room" {
   var file = DiaryFile.open("diary")
-  file.save("diary", small)
+  file.save(small)
   Fs.free_bytes = each(0, 100)
-  expect file.save("diary", large) fails io.Error { reason: :full, .. }
+  expect file.save(large) fails io.Error { reason: :full, .. }
   expect io.read("diary") == encode(small)
   Fs.free_bytes = 1_000_000
-  file.save("diary", large)
+  file.save(large)
   expect io.read("diary") == encode(large)
 }
 

@@ -105,7 +105,7 @@ fn write_large_diary() {
   }
 
   var file = DiaryFile.open(".getting-up-diary")
-  file.save(".getting-up-diary", kept)
+  file.save(kept)
 }
 
 fn play_on_large_diary() {
