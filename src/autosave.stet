@@ -5,13 +5,16 @@ import ./storage { Storage }
 
 // The view runs in a task of its own, on copies of the game's state. An open file can't be copied,
 // so the storage stays here and is lent out for each save.
-pub shared port Saving = Desk { has_tried, lend, put_back, parting_warning }
+pub shared port Saving = Desk { needs_saving, lend, put_back, parting_warning }
 
 pub type Desk { storage: Storage?, tried: Diary }
 
 pub fn Desk.new(take storage: Storage) -> Desk { Desk { tried: storage.saved(), storage } }
 
-fn Desk.has_tried(self, kept: Diary) -> Bool { @tried == kept }
+// This runs for every frame, so with --no-diary it doesn't even compare the diaries.
+fn Desk.needs_saving(self, kept: Diary) -> Bool {
+  @storage is not some(:not_wanted) and kept != @tried
+}
 
 fn Desk.lend(edit self) -> Storage? { @storage.take() }
 
@@ -26,7 +29,7 @@ fn Desk.parting_warning(self, reason: Str) -> LogLine {
 
 // After a save has failed, the next change brings the next try.
 pub fn save_if_changed(edit state: App) {
-  if not Saving.has_tried(state.diary) { save(edit state) }
+  if Saving.needs_saving(state.diary) { save(edit state) }
 }
 
 // Tries once more, even if nothing has changed since a save failed. Returns a warning if the diary
