@@ -1,8 +1,9 @@
 # The Getting Up Machine
 
-A contraption card puzzle for the terminal. An inventor wants to get from his bed to the street
-without waking. Lay gadget cards in his rooms, tie their triggers, and step through the morning to
-see him tipped, trousered and fed, or buttered by mistake.
+This is a card puzzle that you play in a terminal. An inventor wants to get from his bed to the
+street without waking. You lay gadget cards in his rooms, tie their triggers together, and step
+through the morning to see him tipped, trousered and fed, or buttered by mistake. When something
+goes wrong, the game traces it back to its cause.
 
 ```text
   \ | /  ▗▄▟████████████ The Getting Up Machine - Monday, week 1 ████████████▙▄▖
@@ -16,27 +17,42 @@ see him tipped, trousered and fed, or buttered by mistake.
  • Missing: boots off. The Boot Jack removed that at 7:03.
 ```
 
-## Running it
-It needs a terminal of at least 80 by 24.
+## Building it
+Run `stet build` in this folder, which writes the game to `tmp/main`. The game needs a terminal of
+at least 80 by 24.
 
-    stet build
-    tmp/main                          # the hand last in play, or Monday of a random week
-    tmp/main --day friday             # Friday of that hand's week
-    tmp/main --week 1 --day friday    # the same hand every time
-    tmp/main --diary FILE             # another diary than ~/.getting-up-diary
-    tmp/main --no-diary               # a diary that lasts only until you quit
-    tmp/main --lie-in                 # ten more minutes on every hand, until you quit
+## Winning your first morning
+This starts Monday of week 1 with an empty house, and saves nothing:
 
-When you quit, by q or Ctrl-C, it prints the options that deal the hand in play again.
+    tmp/main --no-diary --week 1
 
-To see the mishap above, run `tmp/main --week 1`, press Enter, type `a10g1af1g`, and press Space
-four times. To win that day from the start, type `a10f1ag1fd1gb2dh3bi3hc3ie4c`, Space and Enter.
+1. Press Enter to close the rules.
+2. Type `a10`. That picks card a, the Tipping Bed, lays it in room 1, and ties it to the clock, 0.
+3. Type `f1a`. That lays the Trouser Hoist in the same room, and ties it to the bed.
+4. Type `g1fd1gb2dh3bi3hc3ie4c` to add the other seven cards to the chain.
+5. Press Space to run the morning. Press Space again for each step, or Enter to skip to the end.
+
+The last page says:
+
+```text
+ 7:20 He strolls off to work, dressed and fast asleep. It works!
+ ★★☆ 2 stars, 12 minutes over par. A new best!
+```
+
+Press Enter for Tuesday, Esc to try for a quicker machine, or q to quit.
+
+To see the mishap at the top of this page, start the game again in the same way, press Enter, type
+`a10g1af1g`, and press Space four times.
 
 ## Playing
+He goes from the Bedroom through the Bathroom, the Kitchen and the Hall to the street. You win if
+he's out within the day's time limit, asleep, and with all that the day asks for.
+
 Each card has needs, changes and a delay. It fires once, that many minutes after its trigger, which
-is the clock or another gadget. A string goes through one wall or floor. If a need isn't met, the
-gadget misfires, and still sets off whatever is tied to it. Gadgets in the same minute fire by room
-number, and then from the top shelf down, as the Order line shows.
+is the clock or another gadget. The clock stands in the Bedroom, and pulls its strings at 7:00. A
+string goes through at most one wall or floor. If a need isn't met, the gadget misfires, and still
+sets off whatever is tied to it. Gadgets in the same minute fire by room number, and then from the
+top shelf down, as the Order line shows.
 
 He can be washed only while he has no garment on. Earmuffs don't count.
 
@@ -70,6 +86,29 @@ For each hand, the diary keeps the machine as you left it, the hints you took an
 with the most stars, and then the earliest minute. Each change is saved as it's made, but undo's
 steps aren't.
 
+## A lie-in
+With `--lie-in`, he sleeps ten minutes longer on every hand, and the title on the roof says so. It
+goes with any other option, and the cards, the pars and your diary are the usual ones.
+
+Stars and bests still go by the usual limit, so that a best wins in any game. If he's out by then,
+the win counts as ever. If he needs the extra minutes, it still works and leads on to the next day,
+but it earns no stars. The diary keeps the machine, so you can come back and make it quicker.
+
+## Options
+With no options, the game opens on the hand that was last in play, or else on Monday of a random
+week. It keeps your diary in `~/.getting-up-diary`.
+
+| Option | What it does |
+|-|-|
+| `--week 1` | Starts in that week, on Monday unless you name a day. The same week and day always bring the same hand. |
+| `--day friday` | Starts on that day of the week that the game would have opened in. |
+| `--diary FILE` | Keeps the diary in that file. |
+| `--no-diary` | Keeps the diary only until you quit. |
+| `--lie-in` | Gives you ten more minutes on every hand, until you quit. |
+
+When you quit, by q or Ctrl-C, the game prints the options that deal the hand in play again.
+
+## Trouble with the diary's file
 If the diary can't be read, is damaged or isn't a diary, or another running game has it, the game
 says so, leaves the file alone and exits with 1. If it can't be saved, you play on, the workshop and
 a win's last page warn you, and each change tries again. So does quitting, which says on standard
@@ -87,16 +126,10 @@ diary opens, and the next save erases the rest. That can happen to:
 - lines that could be scraps of a diary, such as single words, if they're in such a file, or in one
   that a kill or a power cut left
 
-## A lie-in
-With `--lie-in`, he sleeps ten minutes longer on every hand, and the title on the roof says so. It
-goes with any other option, and the cards, the pars and your diary are the usual ones.
-
-Stars and bests still go by the usual limit, so that a best wins in any game. If he's out by then,
-the win counts as ever. If he needs the extra minutes, it still works and leads on to the next day,
-but it earns no stars. The diary keeps the machine, so you can come back and make it quicker.
-
 ## What's proved
-Gadgets and mornings:
+`stet prove` checks the proofs of the rules below.
+
+### Gadgets and mornings
 - A gadget whose needs are all met when it fires makes all of its card's changes, and no others.
   With a need unmet, nothing changes but the mishap on its card, and that only if he's in its room.
 - He never skips a room or goes back to one.
@@ -108,46 +141,42 @@ Gadgets and mornings:
 - A morning is judged a success just when he ends it in the street, asleep, dry and unbuttered, with
   all that the day asks for.
 
-Machines:
+### Machines
 - After any move, hint or undo, the machine has only cards from the hand. Each is on one shelf, in a
   room that it names. Each string comes from the clock or another laid gadget, through at most one
   wall or floor.
 - Any such machine, and so the dealer's, can be built from an empty house by laying, shifting and
-  tying its cards. That the keys make those moves is only tested.
+  tying its cards.
 - If the machine would win, a hint changes nothing but the bottom line's message: not the machine,
-  the picked card or what undo brings back. How a hint changes any other machine is only tested.
+  the picked card or what undo brings back.
 - The morning that you watch is run on the machine in the house, with that day's goals and time
   limit, including any lie-in.
 
-A lie-in:
+### A lie-in
 - However you come to a hand, its time limit is exactly ten minutes later than usual, and its goals
   are the same. Without a lie-in, the limit is the usual one. No move starts or ends a lie-in.
 - A machine that wins without a lie-in wins with one, in the same minute. Any other win in a lie-in
   comes after the usual limit.
 - The diary's rules below judge a win by the usual limit, so one that needs the lie-in is never
   recorded.
-- That `--lie-in` starts one, and that the cards and par stay the same, are only tested.
 
-The diary, while a game is running:
+### The diary, while a game is running
 - After any move, hint or undo, it has the hand in play and the machine that's in the house.
-- No move changes the machine, best or hints of any hand but the one that you were playing. That
-  leaving a hand keeps its machine as it was is only tested.
+- No move changes the machine, best or hints of any hand but the one that you were playing.
 - A hand's best gives way only to a win with more stars, or with as many and an earlier minute.
 - A best's machine is made from that hand, and wins it in the best's minute. For a best that came
   from a file, that's because it's checked each time that it's looked up.
 - Asking for a hint counts as one just when it changes the machine, and no move takes one back. After
-  one, no new win or best on that hand has more than one star. That no other move counts as a hint
-  is only tested.
+  one, no new win or best on that hand has more than one star.
 - A recorded win earns one star after a hint, and otherwise three at par or sooner, or else two. It
-  becomes the best just when it's better. That the last page records it, and that par is the
-  dealer's minute, are only tested.
+  becomes the best just when it's better.
 
-Reports:
+### Reports
 - A step's headline begins with that gadget's minute and name.
 - A misfire's report names every need that was unmet. The last report names every goal that was
   missed, or if a gadget woke him, that he wasn't asleep.
 
-The causes that the game finds for a report:
+### The causes that the game finds for a report
 - Whatever it calls missing really was. It blames the gadget that last removed it, by name and
   minute, and blames none only if the condition never held.
 - It follows up each misfire behind a cause, with all of that gadget's unmet needs.
@@ -155,8 +184,8 @@ The causes that the game finds for a report:
   your hand, that's so, and that gadget's card does supply what was missing.
 - It's right when it finds that no gadget in a room moves him on, that only a misfire could supply
   something, or that no card in the hand could, even by misfiring.
-- That the report tells just these causes, in the right words, is only tested.
 
+### What the proofs leave out
 The proofs take what's printed on the cards as given. They don't cover how a minute or a condition is
 spelled, or what's drawn on the screen. Nor do they rule out a crash anywhere but in working out the
 morning: in a deal, a move, a hint, a report, a screen or a save, for example.
@@ -166,6 +195,16 @@ That a hand can be won is checked on every deal, by running the dealer's own mac
 failed, the game would panic rather than deal the hand.
 
 ## What's only tested
+`stet test --scripts` runs the tests.
+
+These stand next to the proofs above, but are only tested:
+- that the keys make the moves that build a machine
+- how a hint changes a machine that wouldn't win, and that no other move counts as a hint
+- that `--lie-in` starts a lie-in, and that the cards and par stay the same in one
+- that leaving a hand keeps its machine as it was
+- that the last page records a win, and that par is the dealer's minute
+- that a report tells just the causes that were found, in the right words
+
 A plain model of the morning (src/model.tests) is compared with the game on dealt hands, with
 machines that are some random moves away from the dealer's. That covers:
 - each sentence of each report, and which paragraph it stands under
@@ -189,4 +228,4 @@ All that concerns the diary's file is only tested:
 Other tests cover that the dealer finds a hand at all, that its machine can be typed in, wins and
 washes him before any garment goes on, that a card's words match its needs and changes, hints, undo,
 v, the diary's page, the line that's printed on quitting, the drawing of the sleeper, the other
-screens and the keys.
+screens and the keys. They also pin the hands of the first thirty weeks, and one diary's bytes.
